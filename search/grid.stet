@@ -1,0 +1,75 @@
+// The geometry of the search. Here a level is its position on its dial, counting from 0.
+
+pub type Position = Size
+
+// A setting, as one position for each dial.
+pub type Point = List<Position>
+
+// The positions from low to high on one dial, including both.
+pub data Span { low: Position, high: Position } where low <= high
+
+// All the points that lie within one span on each dial. It's never empty.
+pub data Region { spans: List<Span> }
+
+pub fn is_at_or_below(lower: [Position], upper: [Position]) -> Bool {
+  lower.size == upper.size and every dial in 0..lower.size { lower[dial] <= upper[dial] }
+}
+
+pub fn Span.size(self) -> Int { @high - @low + 1 }
+
+pub fn Span.has(self, position: Position) -> Bool { @low <= position <= @high }
+
+pub fn Span.meets(self, other: Span) -> Bool { @low <= other.high and other.low <= @high }
+
+pub fn Region.has(self, point: [Position]) -> Bool {
+  point.size == @spans.size and every dial in 0..point.size { @spans[dial].has(point[dial]) }
+}
+
+// The number of points.
+pub fn Region.size(self) -> Int {
+  var size = 1
+  for span in @spans { size *= span.size() }
+  size
+}
+
+pub fn Region.lowest(self) -> Point { @spans.map(span => span.low) }
+
+pub fn Region.highest(self) -> Point { @spans.map(span => span.high) }
+
+// Whether the two regions have a point in common.
+pub fn Region.meets(self, other: Region) -> Bool {
+  require other.spans.size == @spans.size
+
+  every dial in 0..@spans.size { @spans[dial].meets(other.spans[dial]) }
+}
+
+// Adds to `pieces` the part of this region that's outside `hole`, as regions that don't overlap.
+pub fn Region.add_outside(take self, hole: Region, edit pieces: List<Region>) {
+  require hole.spans.size == @spans.size
+
+  if not @meets(hole) {
+    pieces.push(self)
+    return
+  }
+
+  // What sticks out of the hole is sliced off a dial at a time, until the rest is inside it.
+  var rest = self
+  for dial, limit in hole.spans {
+    span = rest.spans[dial]
+    if span.low < limit.low {
+      pieces.push(rest.with_span(dial, Span { low: span.low, high: limit.low - 1 }))
+    }
+
+    if limit.high < span.high {
+      pieces.push(rest.with_span(dial, Span { low: limit.high + 1, high: span.high }))
+    }
+
+    rest.spans[dial] = Span { low: max(span.low, limit.low), high: min(span.high, limit.high) }
+  }
+}
+
+fn Region.with_span(self, dial: Size, span: Span) -> Region {
+  var spans = copy @spans
+  spans[dial] = span
+  Region { spans }
+}

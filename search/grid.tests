@@ -1,0 +1,42 @@
+type Small = Int where 0 <= it <= 3
+
+fn region_of(ends: [(Small, Small)]) -> Region {
+  Region { spans: ends.map(((a, b)) => Span { low: min(a, b), high: max(a, b) }) }
+}
+
+test is_at_or_below {
+  [1, 2], [1, 2] => true
+  [0, 2], [1, 2] => true
+  [1, 2], [0, 2] => false
+  [0, 3], [1, 2] => false
+  [1, 2], [0, 3] => false
+}
+
+test "a region includes both of its corners" {
+  region = region_of([(1, 3), (2, 2), (0, 1)])
+  expect region.size() == 6
+  expect region.lowest() == [1, 2, 0] and region.highest() == [3, 2, 1]
+  expect region.has([1, 2, 0]) and region.has([3, 2, 1])
+  expect not region.has([0, 2, 0]) and not region.has([3, 2, 2])
+}
+
+test "a region that misses the hole stays in one piece" {
+  var pieces = List<Region>()
+  region_of([(0, 3), (0, 1)]).add_outside(region_of([(1, 2), (2, 3)]), edit pieces)
+  expect pieces == [region_of([(0, 3), (0, 1)])]
+}
+
+test "each point outside the hole is in one piece" (
+  region_ends: [(Small, Small); 3],
+  hole_ends: [(Small, Small); 3],
+) {
+  region = region_of(region_ends)
+  hole = region_of(hole_ends)
+  var pieces = List<Region>()
+  region.add_outside(hole, edit pieces)
+
+  for n in 0..64 {
+    point: Point = [n / 16, n / 4 % 4, n % 4]
+    expect pieces.count(piece => piece.has(point)) == Int(region.has(point) and not hole.has(point))
+  }
+}
