@@ -1,0 +1,59 @@
+// What the trials so far say about a grid of settings.
+//
+// The unknown settings are kept as regions and never listed one by one, so the cost depends on the
+// number of trials and dials, and not on the size of the grid.
+import ./grid { Point, Region, Span, is_at_or_below }
+
+pub type Verdict = passed | failed
+
+pub data Trial { point: Point, verdict: Verdict }
+
+// A verdict contradicts the trial at this index.
+pub data Contradiction { earlier: Size }
+
+pub type Knowledge {
+  pub readonly whole: Region,
+  pub readonly trials: List<Trial>,
+  pub readonly unknown: List<Region>,
+}
+
+// Whether a trial's verdict carries over to a point.
+pub fn Trial.settles(self, point: [Size]) -> Bool {
+  match @verdict {
+    :passed => is_at_or_below(point, @point)
+    :failed => is_at_or_below(@point, point)
+  }
+}
+
+pub fn Knowledge.new(whole: Region) -> Knowledge {
+  Knowledge { whole, trials: [], unknown: [whole] }
+}
+
+// The verdict that follows from the trials, if any does.
+pub fn Knowledge.verdict_at(self, point: [Size]) -> Verdict? {
+  @trials.first_where(trial => trial.settles(point))?.verdict
+}
+
+pub fn Knowledge.record(edit self, take trial: Trial) fails Contradiction {
+  require @whole.has(trial.point)
+
+  conflict = @trials.find_where(each => each.verdict != trial.verdict and each.settles(trial.point))
+  if conflict is some(earlier) { fail Contradiction { earlier } }
+
+  settled = region_settled_by(trial, @whole)
+  var unknown = List<Region>()
+  for region in take replace(edit @unknown, []) { region.add_outside(settled, edit unknown) }
+  @unknown = unknown
+  @trials.push(trial)
+}
+
+fn region_settled_by(trial: Trial, whole: Region) -> Region {
+  require whole.has(trial.point)
+
+  spans = List.filled_by(whole.spans.size, dial => match trial.verdict {
+    :passed => Span { low: whole.spans[dial].low, high: trial.point[dial] }
+    :failed => Span { low: trial.point[dial], high: whole.spans[dial].high }
+  })
+
+  Region { spans }
+}

@@ -1,0 +1,45 @@
+type Small = Int where 0 <= it <= 3
+type Step = ([Small; 3], Verdict)
+
+fn cube() -> Knowledge {
+  Knowledge.new(Region { spans: List.filled(3, Span { low: 0, high: 3 }) })
+}
+
+fn all_points() -> List<Point> { List.filled_by(64, n => [n / 16, n / 4 % 4, n % 4]) }
+
+test "a pass settles what's below it, and a failure what's above it" {
+  var knowledge = cube()
+  knowledge.record(Trial { point: [1, 1, 1], verdict: :passed })
+  knowledge.record(Trial { point: [2, 0, 2], verdict: :failed })
+
+  expect knowledge.verdict_at([0, 1, 1]) == :passed
+  expect knowledge.verdict_at([2, 3, 3]) == :failed
+  expect knowledge.verdict_at([2, 1, 1]) is none
+  expect knowledge.unknown.sum(region => region.size()) == 64 - 8 - 16
+}
+
+test "a contradiction names the earliest trial that it conflicts with" {
+  var knowledge = cube()
+  knowledge.record(Trial { point: [0, 0, 1], verdict: :passed })
+  knowledge.record(Trial { point: [1, 2, 0], verdict: :passed })
+  knowledge.record(Trial { point: [2, 2, 2], verdict: :passed })
+  before = copy knowledge
+
+  expect knowledge.record(Trial { point: [1, 1, 0], verdict: :failed }) fails Contradiction {
+    earlier: 1,
+  }
+
+  expect knowledge == before
+}
+
+test "each point is either settled or in one unknown region" (steps: List<Step>) {
+  var knowledge = cube()
+  for (point, verdict) in steps {
+    knowledge.record(Trial { point: [point[0], point[1], point[2]], verdict }) catch _ {}
+  }
+
+  for point in all_points() {
+    regions = knowledge.unknown.count(region => region.has(point))
+    expect regions == Int(knowledge.verdict_at(point) is none)
+  }
+}
