@@ -17,9 +17,20 @@ pub fn is_at_or_below(lower: [Position], upper: [Position]) -> Bool {
 
 pub fn Span.size(self) -> Int { @high - @low + 1 }
 
-pub fn Span.has(self, position: Position) -> Bool { @low <= position <= @high }
+pub fn Span.has(self, position: Int) -> Bool { @low <= position <= @high }
 
 pub fn Span.meets(self, other: Span) -> Bool { @low <= other.high and other.low <= @high }
+
+// The smallest span that covers both.
+pub fn Span.joined(self, other: Span) -> Span {
+  Span { low: min(@low, other.low), high: max(@high, other.high) }
+}
+
+// How many of the span's positions are at or below this one.
+pub fn Span.count_up_to(self, position: Position) -> Int { max(min(position, @high) - @low + 1, 0) }
+
+// How many of the span's positions are at or above this one.
+pub fn Span.count_from(self, position: Position) -> Int { max(@high - max(position, @low) + 1, 0) }
 
 pub fn Region.has(self, point: [Position]) -> Bool {
   point.size == @spans.size and every dial in 0..point.size { @spans[dial].has(point[dial]) }
@@ -35,6 +46,18 @@ pub fn Region.size(self) -> Int {
 pub fn Region.lowest(self) -> Point { @spans.map(span => span.low) }
 
 pub fn Region.highest(self) -> Point { @spans.map(span => span.high) }
+
+// A point in the middle. Spans with two middle positions take turns to round down and up, or on
+// dials with only two levels this would be the lowest corner.
+pub fn Region.center(self) -> Point {
+  var point = Point(), rounds_up = false
+  for span in @spans {
+    point.push((span.low + span.high + Int(rounds_up)) / 2)
+    if span.size() % 2 == 0 { rounds_up = not rounds_up }
+  }
+
+  point
+}
 
 // Whether the two regions have a point in common.
 pub fn Region.meets(self, other: Region) -> Bool {

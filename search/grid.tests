@@ -20,6 +20,10 @@ test "a region includes both of its corners" {
   expect not region.has([0, 2, 0]) and not region.has([3, 2, 2])
 }
 
+test "a center isn't pulled toward one corner" {
+  expect region_of([(0, 1), (0, 2), (0, 1), (2, 2), (0, 3), (0, 3)]).center() == [0, 1, 1, 2, 1, 2]
+}
+
 test "a region that misses the hole stays in one piece" {
   var pieces = List<Region>()
   region_of([(0, 3), (0, 1)]).add_outside(region_of([(1, 2), (2, 3)]), edit pieces)

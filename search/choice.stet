@@ -1,0 +1,106 @@
+// Picks the next trial from the unknown regions.
+//
+// It scores the centers of the largest regions, and then moves the best of those along one dial at
+// a time, for as long as its score improves.
+import ./grid { Point, Position, Region, Span }
+
+// These two only trade the time that a choice takes against how good it is.
+const centers_to_try = 16
+const max_rounds = 4
+
+// How many unknown points a trial would settle, counting its own.
+data Gain { if_passed: Int = 0, if_failed: Int = 0 }
+
+// An unknown region, as a point that slides along one dial sees it. Each position of the span
+// that's at or below the point adds `each.if_passed` to its gain, and each that's at or above it
+// adds `each.if_failed`.
+data Section { span: Span, each: Gain }
+
+// Returns an unknown point, or none if there isn't one.
+pub fn next_point(unknown: [Region]) -> Point? {
+  centers = largest(unknown).map(at => unknown[at].center())
+  var point = try centers.max_by(center => gain_at(center, unknown).score())
+  for _ in 0..max_rounds {
+    var has_moved = false
+    for dial in 0..point.size {
+      var moved = copy point
+      moved[dial] = best_position(sections_along(dial, point, unknown), point[dial])
+
+      // A settled point scores 0, but with this test no slip in the scoring could propose one.
+      if moved != point and unknown.any(region => region.has(moved)) {
+        point = moved
+        has_moved = true
+      }
+    }
+
+    if not has_moved { break }
+  }
+
+  point
+}
+
+// The indexes of the regions whose centers are worth scoring.
+fn largest(regions: [Region]) -> List<Int> {
+  var indexes = List.filled_by(regions.size, at => at)
+  indexes.sort_by_int(at => -regions[at].size())
+  indexes.truncate(centers_to_try)
+  indexes
+}
+
+// The number of points that a trial can be expected to settle, if the edge is as likely to be near
+// one unknown point as another: the more that lie above a point, the likelier it is to pass. This
+// is the harmonic mean of the two gains, so it's from once to twice the smaller one.
+fn Gain.score(self) -> F64 {
+  if @if_passed == 0 or @if_failed == 0 { return 0.0 }
+  2.0 * F64(@if_passed) * F64(@if_failed) / (F64(@if_passed) + F64(@if_failed))
+}
+
+fn gain_at(point: [Position], unknown: [Region]) -> Gain {
+  gain_along(sections_along(0, point, unknown), point[0])
+}
+
+// Works out the other dials' part in the gain once, for all the positions on this one.
+fn sections_along(dial: Size, point: [Position], unknown: [Region]) -> List<Section> {
+  var sections = List<Section>()
+  for region in unknown {
+    var each = Gain { if_passed: 1, if_failed: 1 }
+    for other, span in region.spans {
+      if other == dial { continue }
+      each.if_passed *= span.count_up_to(point[other])
+      each.if_failed *= span.count_from(point[other])
+      if each == Gain {} { break }
+    }
+
+    if each != Gain {} { sections.push(Section { span: region.spans[dial], each }) }
+  }
+
+  sections
+}
+
+fn gain_along(sections: [Section], position: Position) -> Gain {
+  var gain = Gain {}
+  for section in sections {
+    gain.if_passed += section.each.if_passed * section.span.count_up_to(position)
+    gain.if_failed += section.each.if_failed * section.span.count_from(position)
+  }
+
+  gain
+}
+
+// Looks for a higher score on both sides of `start`, in steps that halve.
+fn best_position(sections: [Section], start: Position) -> Position {
+  var reach = Span { low: start, high: start }
+  for section in sections { reach = reach.joined(section.span) }
+
+  var best = start, best_score = gain_along(sections, start).score(), step = reach.size()
+  while step > 1 {
+    step = step.ceil_div(2)
+    for position in [best - step, best + step] {
+      if not reach.has(position) { continue }
+      score = gain_along(sections, position).score()
+      if score > best_score { (best, best_score) = (position, score) }
+    }
+  }
+
+  best
+}

@@ -1,0 +1,74 @@
+import random
+import ./knowledge { Knowledge, Trial }
+
+fn blank(sizes: [Int]) -> Knowledge {
+  Knowledge.new(Region { spans: sizes.map(size => Span { low: 0, high: size - 1 }) })
+}
+
+fn unknown_points(known: Knowledge) -> List<Point> {
+  var points: List<Point> = [[]]
+  for span in known.whole.spans {
+    points = points.flat_map(start => List.filled_by(span.size(), at => start + [Position(at)]))
+  }
+
+  points.filter(point => known.verdict_at(point) is none)
+}
+
+fn counted_gain(point: Point, points: [Point]) -> Gain {
+  Gain {
+    if_passed: points.count(other => grid.is_at_or_below(other, point)),
+    if_failed: points.count(other => grid.is_at_or_below(point, other)),
+  }
+}
+
+fn Gain.worst(self) -> Int { min(@if_passed, @if_failed) }
+
+test "nothing is proposed when nothing is unknown" { expect next_point([]) is none }
+
+test "the first trial is in the middle" {
+  expect next_point(blank([9, 5, 101]).unknown) == [4, 2, 50]
+}
+
+test "one dial takes no more trials than a binary search" {
+  (size, most_trials) = each((1, 1), (2, 2), (3, 2), (7, 3), (8, 4), (63, 6))
+  for first_failing in 0..=size {
+    var known = blank([size])
+    while next_point(known.unknown) is some(point) {
+      known.record(Trial {
+        point,
+        verdict: if point[0] < first_failing { :passed } else { :failed },
+      })
+    }
+
+    expect known.trials.size <= most_trials
+  }
+}
+
+test "a trial may leave the centers, to settle more of several regions" {
+  left = Region { spans: [Span { low: 0, high: 2 }] }
+  right = Region { spans: [Span { low: 3, high: 8 }] }
+  expect next_point([left, right]) == [4]
+}
+
+type Shape = List<Side> where 1 <= it.size <= 3
+type Side = Int where 1 <= it <= 5
+
+test "gains agree with a count of the points, and trials come close to the best" (
+  shape: Shape,
+  seed: u16,
+) {
+  var known = blank(shape.map(side => Int(side))), coin = random.new(seed)
+  while next_point(known.unknown) is some(point) {
+    points = unknown_points(known)
+    expect points.has(point)
+    gain = counted_gain(point, points)
+    for dial in 0..shape.size {
+      expect gain_along(sections_along(dial, point, known.unknown), point[dial]) == gain
+    }
+
+    expect points.all(other => 2 * gain.worst() >= counted_gain(other, points).worst())
+    known.record(Trial { point, verdict: if coin.chance(0.5) { :passed } else { :failed } })
+  }
+
+  expect unknown_points(known).is_empty()
+}
