@@ -15,6 +15,9 @@ pub type Knowledge {
   pub readonly whole: Region,
   pub readonly trials: List<Trial>,
   pub readonly unknown: List<Region>,
+
+  // The highest passing trials and the lowest failing ones, in the order they were recorded.
+  pub readonly edge: List<Trial>,
 }
 
 // Whether a trial's verdict carries over to a point.
@@ -26,12 +29,12 @@ pub fn Trial.settles(self, point: [Size]) -> Bool {
 }
 
 pub fn Knowledge.new(whole: Region) -> Knowledge {
-  Knowledge { whole, trials: [], unknown: [whole] }
+  Knowledge { whole, trials: [], unknown: [whole], edge: [] }
 }
 
 // The verdict that follows from the trials, if any does.
 pub fn Knowledge.verdict_at(self, point: [Size]) -> Verdict? {
-  @trials.first_where(trial => trial.settles(point))?.verdict
+  @edge.first_where(trial => trial.settles(point))?.verdict
 }
 
 pub fn Knowledge.record(edit self, take trial: Trial) fails Contradiction {
@@ -40,11 +43,19 @@ pub fn Knowledge.record(edit self, take trial: Trial) fails Contradiction {
   conflict = @trials.find_where(each => each.verdict != trial.verdict and each.settles(trial.point))
   if conflict is some(earlier) { fail Contradiction { earlier } }
 
-  settled = region_settled_by(trial, @whole)
-  var unknown = List<Region>()
-  for region in take replace(edit @unknown, []) { region.add_outside(settled, edit unknown) }
-  @unknown = unknown
+  if @verdict_at(trial.point) is none {
+    @unknown = outside(replace(edit @unknown, []), region_settled_by(trial, @whole))
+    @edge.retain(each => not trial.settles(each.point))
+    @edge.push(trial)
+  }
+
   @trials.push(trial)
+}
+
+fn outside(take regions: List<Region>, hole: Region) -> List<Region> {
+  var pieces = List<Region>()
+  for region in take regions { region.add_outside(hole, edit pieces) }
+  pieces
 }
 
 fn region_settled_by(trial: Trial, whole: Region) -> Region {

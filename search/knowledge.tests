@@ -32,6 +32,23 @@ test "a contradiction names the earliest trial that it conflicts with" {
   expect knowledge == before
 }
 
+test "the edge drops a trial that another goes beyond, and has no repeats" {
+  trials = [
+    Trial { point: [1, 0, 0], verdict: :passed },
+    Trial { point: [3, 3, 3], verdict: :failed },
+    Trial { point: [0, 2, 0], verdict: :passed },
+    Trial { point: [1, 0, 1], verdict: :passed },
+    Trial { point: [2, 3, 3], verdict: :failed },
+    Trial { point: [0, 2, 0], verdict: :passed },
+    Trial { point: [0, 1, 0], verdict: :passed },
+  ]
+
+  var knowledge = cube()
+  for trial in trials { knowledge.record(trial) }
+  expect knowledge.edge == trials[2..5]
+  expect knowledge.trials == trials
+}
+
 test "each point is either settled or in one unknown region" (steps: List<Step>) {
   var knowledge = cube()
   for (point, verdict) in steps {
