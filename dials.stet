@@ -1,0 +1,95 @@
+// The caller's dials, and the translation between their levels and the search's positions.
+import ./search/grid { Point, Position, Region, Span }
+
+// The levels go from the easiest to the hardest. Only that order counts, so numbers may descend, as
+// a timeout's would.
+pub data Dial<Level: Key + Copy + Owned> { name: Text, levels: List<Level> }
+
+pub type DialError =
+  | no_dials
+  | repeated_name(dial: Text)
+  | no_levels(dial: Text)
+  | repeated_level(dial: Text, index: Size)
+  | too_many_settings
+
+DialError is Shown {
+  fn text(self) -> Text {
+    match self {
+      :no_dials => "there are no dials"
+      :repeated_name(dial) => "two dials are called {dial}"
+      :no_levels(dial) => "the dial {dial} has no levels"
+      :repeated_level(dial, index) => "the dial {dial} repeats an earlier level at index {index}"
+      :too_many_settings => "the dials have more settings than an Int can count"
+    }
+  }
+}
+
+pub type SettingError = wrong_size(dials: Size, levels: Size) | unknown_level(dial: Text)
+
+SettingError is Shown {
+  fn text(self) -> Text {
+    match self {
+      :wrong_size(dials, levels) => "the setting has {levels.with_noun("level", "levels")} for {dials.with_noun("dial", "dials")}"
+      :unknown_level(dial) => "the setting has a level that the dial {dial} doesn't"
+    }
+  }
+}
+
+// One dial, with an index of its levels.
+type Scale<Level: Key + Copy + Owned> {
+  name: Text,
+  levels: List<Level>,
+  positions: Map<Level, Position>,
+}
+
+fn Scale.new(dial: Dial<Level>) -> Scale<Level> fails DialError {
+  if dial.levels.is_empty() { fail :no_levels(dial.name) }
+
+  var positions = Map<Level, Position>()
+  for position, level in dial.levels {
+    if positions.has(level) { fail :repeated_level(dial.name, position) }
+    positions[level] = position
+  }
+
+  Scale { name: dial.name, levels: dial.levels, positions }
+}
+
+// A set of dials that has been checked.
+pub type Panel<Level: Key + Copy + Owned> { scales: List<Scale<Level>> }
+
+pub fn Panel.new(dials: [Dial<Level>]) -> Panel<Level> fails DialError {
+  if dials.is_empty() { fail :no_dials }
+
+  var scales = List<Scale<Level>>(), names = Set<Text>(), setting_count = 1
+  for dial in dials {
+    if names.has(dial.name) { fail :repeated_name(dial.name) }
+    names.add(dial.name)
+    scales.push(Scale.new(dial))
+
+    // Every count that the search makes is at most this one, so none of them can overflow.
+    setting_count = setting_count.checked_mul(dial.levels.size) else fail :too_many_settings
+  }
+
+  Panel { scales }
+}
+
+// The region that holds every setting.
+pub fn Panel.whole(self) -> Region {
+  Region { spans: @scales.map(scale => Span { low: 0, high: scale.levels.size - 1 }) }
+}
+
+pub fn Panel.point_of(self, setting: [Level]) -> Point fails SettingError {
+  if setting.size != @scales.size { fail :wrong_size(@scales.size, setting.size) }
+
+  var point = Point()
+  for dial, scale in @scales {
+    position = scale.positions.get(setting[dial]) else fail :unknown_level(scale.name)
+    point.push(position)
+  }
+
+  point
+}
+
+pub fn Panel.setting_at(self, point: [Position]) -> List<Level> {
+  List.filled_by(@scales.size, dial => @scales[dial].levels[point[dial]])
+}
