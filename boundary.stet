@@ -1,4 +1,66 @@
 // Finds the edge between passing and failing settings across several ordered dials, assuming that
 // turning any dial up can only make passing harder.
+//
+// A setting is a list with one level for each dial, in the order that the dials were declared.
 
 pub module
+
+import ./dials { Panel }
+import ./search/choice
+import ./search/knowledge { Knowledge }
+
+pub type Dial<Level: Key + Copy + Owned> = dials.Dial<Level>
+pub type DialError = dials.DialError
+pub type SettingError = dials.SettingError
+pub type Verdict = knowledge.Verdict
+
+// Trials are numbered from 1, in the order they were recorded.
+pub data Trial<Level: Key + Copy + Owned> { number: Int, setting: List<Level>, verdict: Verdict }
+
+// A verdict was rejected, because the opposite one follows from this trial.
+pub data Conflict<Level: Key + Copy + Owned> { earlier: Trial<Level> }
+
+Conflict<Level: Key + Copy + Owned + Shown> is Shown {
+  fn text(self) -> Text {
+    Trial { number, setting, verdict } = @earlier
+    "the verdict conflicts with trial {number}, in which {setting} {verdict.name}"
+  }
+}
+
+pub type Mapper<Level: Key + Copy + Owned> { panel: Panel<Level>, known: Knowledge }
+
+pub fn Mapper.new(declared: [Dial<Level>]) -> Mapper<Level> fails DialError {
+  panel = Panel.new(declared)
+  Mapper { panel, known: Knowledge.new(panel.whole()) }
+}
+
+// Proposes a setting to try, or returns none if they're all settled. It proposes the same one until
+// a verdict settles something.
+pub fn Mapper.next_trial(self) -> List<Level>? {
+  @panel.setting_at(try choice.next_point(@known.unknown))
+}
+
+// Records the verdict of any setting, whether or not it was proposed. A call that fails changes
+// nothing.
+pub fn Mapper.record(edit self, setting: [Level], verdict: Verdict)
+    fails SettingError | Conflict<Level> {
+  point = @panel.point_of(setting)
+  @known.record(knowledge.Trial { point, verdict }) catch contradiction {
+    fail Conflict { earlier: @trial_at(contradiction.earlier) }
+  }
+}
+
+// The verdict that follows from the trials so far, or none if the setting is still unknown.
+pub fn Mapper.verdict_of(self, setting: [Level]) -> Verdict? fails SettingError {
+  @known.verdict_at(@panel.point_of(setting))
+}
+
+// Every trial that was accepted. Recording them in a new mapper resumes the search.
+pub fn Mapper.trials(self) -> List<Trial<Level>> {
+  List.filled_by(@known.trials.size, index => @trial_at(index))
+}
+
+fn Mapper.trial_at(self, index: Size) -> Trial<Level> {
+  trial = @known.trials[index]
+  Trial { number: index + 1, setting: @panel.setting_at(trial.point), verdict: trial.verdict }
+}

@@ -1,0 +1,67 @@
+import boundary { Conflict, Dial, Mapper, Trial, Verdict }
+
+fn load_mapper() -> Mapper<Int> {
+  Mapper.new([
+    Dial { name: "users", levels: [10, 100, 1000] },
+    Dial { name: "size", levels: [1, 4, 16, 64] },
+  ])
+}
+
+fn try_load(setting: [Int]) -> Verdict {
+  if setting[0] * setting[1] <= 1000 { :passed } else { :failed }
+}
+
+test "a search ends with the right verdict for every setting" {
+  var mapper = load_mapper()
+  while mapper.next_trial() is some(setting) { mapper.record(setting, try_load(setting)) }
+
+  expect mapper.trials().size < 12
+  setting = [each(10, 100, 1000), each(1, 4, 16, 64)]
+  expect mapper.verdict_of(setting) == try_load(setting)
+}
+
+test "a verdict against the ordering is rejected with the trial that it conflicts with" {
+  var mapper = load_mapper()
+  mapper.record([100, 4], :passed)
+  mapper.record([100, 16], :failed)
+  pass = Trial<Int> { number: 1, setting: [100, 4], verdict: :passed }
+  failure = Trial<Int> { number: 2, setting: [100, 16], verdict: :failed }
+
+  expect mapper.record([10, 4], :failed) fails Conflict { earlier: pass }
+  expect mapper.record([100, 4], :failed) fails Conflict { earlier: pass }
+  expect mapper.record([1000, 64], :passed) fails Conflict { earlier: failure }
+  expect mapper.trials() == [pass, failure]
+  expect "{Conflict { earlier: failure }}"
+    == "the verdict conflicts with trial 2, in which [100, 16] failed"
+}
+
+test "a setting that isn't on the dials is rejected" {
+  var mapper = load_mapper()
+  expect mapper.record([50, 4], :passed) fails :unknown_level("users")
+  expect mapper.verdict_of([10]) fails :wrong_size(2, 1)
+  expect mapper.trials().is_empty()
+}
+
+test "a search that's resumed from its trials goes on in the same way" {
+  var first = load_mapper(), second = load_mapper()
+  while first.next_trial() is some(setting) {
+    expect second.next_trial() == setting
+    first.record(setting, try_load(setting))
+
+    second = load_mapper()
+    for trial in first.trials() { second.record(trial.setting, trial.verdict) }
+  }
+
+  expect second.next_trial() is none
+}
+
+test "levels can be text" {
+  var mapper = Mapper<Text>.new([
+    Dial { name: "disk", levels: ["memory", "ssd", "tape"] },
+    Dial { name: "tls", levels: ["off", "on"] },
+  ])
+
+  mapper.record(["ssd", "on"], :passed)
+  mapper.record(["tape", "on"], :failed)
+  expect mapper.next_trial() == ["tape", "off"]
+}
