@@ -6,12 +6,15 @@
 pub module
 
 import ./dials { Panel }
+import ./report
 import ./search/choice
 import ./search/knowledge { Knowledge }
 
 pub type Dial<Level: Key + Copy + Owned> = dials.Dial<Level>
 pub type DialError = dials.DialError
 pub type SettingError = dials.SettingError
+pub type Report<Level: Key + Copy + Owned> = report.Report<Level>
+pub type Region<Level: Key + Copy + Owned> = report.Region<Level>
 pub type Verdict = knowledge.Verdict
 
 // Trials are numbered from 1, in the order they were recorded.
@@ -53,6 +56,23 @@ pub fn Mapper.record(edit self, setting: [Level], verdict: Verdict)
 // The verdict that follows from the trials so far, or none if the setting is still unknown.
 pub fn Mapper.verdict_of(self, setting: [Level]) -> Verdict? fails SettingError {
   @known.verdict_at(@panel.point_of(setting))
+}
+
+// How many settings are still unknown.
+pub fn Mapper.unknown_count(self) -> Int { @known.unknown.sum(region => region.size()) }
+
+// The map so far. It can be asked for at any point in the search.
+pub fn Mapper.report(self) -> Report<Level> {
+  Report {
+    dial_names: @panel.names(),
+    highest_passing: @known.edge_points(:passed).map(point => @panel.setting_at(point)),
+    lowest_failing: @known.edge_points(:failed).map(point => @panel.setting_at(point)),
+    unknown: @known.unknown_in_order().map(region => Region {
+      lowest: @panel.setting_at(region.lowest()),
+      highest: @panel.setting_at(region.highest()),
+      size: region.size(),
+    }),
+  }
 }
 
 // Every trial that was accepted. Recording them in a new mapper resumes the search.

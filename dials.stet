@@ -73,6 +73,8 @@ pub fn Panel.new(dials: [Dial<Level>]) -> Panel<Level> fails DialError {
   Panel { scales }
 }
 
+pub fn Panel.names(self) -> List<Text> { @scales.map(scale => scale.name) }
+
 // The region that holds every setting.
 pub fn Panel.whole(self) -> Region {
   Region { spans: @scales.map(scale => Span { low: 0, high: scale.levels.size - 1 }) }

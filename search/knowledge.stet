@@ -37,6 +37,15 @@ pub fn Knowledge.verdict_at(self, point: [Size]) -> Verdict? {
   @edge.first_where(trial => trial.settles(point))?.verdict
 }
 
+// The highest passing points, or the lowest failing ones.
+pub fn Knowledge.edge_points(self, verdict: Verdict) -> List<Point> {
+  @edge.filter(trial => trial.verdict == verdict).map(trial => trial.point).sorted()
+}
+
+pub fn Knowledge.unknown_in_order(self) -> List<Region> {
+  @unknown.sorted_by(region => region.lowest())
+}
+
 pub fn Knowledge.record(edit self, take trial: Trial) fails Contradiction {
   require @whole.has(trial.point)
 

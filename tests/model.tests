@@ -1,0 +1,95 @@
+// Compares the mapper with a model that is written from the spec, and looks at every setting.
+import boundary { Conflict, Dial, Mapper, Report, Trial, Verdict }
+
+type Side = Int where 1 <= it <= 4
+type Shape = List<Side> where 1 <= it.size <= 4 and it.sum() <= 12
+type Step = answer_proposal(Verdict) | volunteer(u8, Verdict)
+
+type Setting = List<Int>
+
+// Levels count down, so that a mapper which compared them as numbers would be caught.
+fn levels(count: Int) -> List<Int> { List.filled_by(count, position => 50 - 10 * position) }
+
+fn is_no_harder(a: [Int], b: [Int]) -> Bool {
+  every dial in 0..a.size { a[dial] >= b[dial] }
+}
+
+type Model { settings: List<Setting>, trials: List<Trial<Int>> = [] }
+
+fn Model.new(shape: Shape) -> Model {
+  var settings: List<Setting> = [[]]
+  for side in shape {
+    settings = settings.flat_map(start => levels(side).map(level => start + [level]))
+  }
+
+  Model { settings }
+}
+
+fn Model.first_to_settle(self, setting: Setting) -> read Trial<Int>? {
+  @trials.first_where(trial => match trial.verdict {
+    :passed => is_no_harder(setting, trial.setting)
+    :failed => is_no_harder(trial.setting, setting)
+  })
+}
+
+fn Model.verdict_of(self, setting: Setting) -> Verdict? { @first_to_settle(setting)?.verdict }
+
+fn Model.known_as(self, verdict: Verdict?) -> List<Setting> {
+  @settings.filter(setting => @verdict_of(setting) == verdict)
+}
+
+fn expect_report(report: Report<Int>, model: Model) {
+  passing = model.known_as(:passed)
+  failing = model.known_as(:failed)
+  expect report.highest_passing == passing.filter(a => passing.count(b => is_no_harder(a, b)) == 1)
+  expect report.lowest_failing == failing.filter(a => failing.count(b => is_no_harder(b, a)) == 1)
+
+  var listed = List<Setting>()
+  for region in report.unknown {
+    inside =
+      model.settings.filter(s => is_no_harder(region.lowest, s) and is_no_harder(s, region.highest))
+    expect region.size == inside.size and inside.size > 0
+    listed.append(inside)
+  }
+
+  expect listed.sorted() == model.known_as(none).sorted()
+  starts = report.unknown.map(region => region.lowest)
+  expect starts == model.settings.filter(setting => starts.has(setting))
+}
+
+fn record_in_both(edit mapper: Mapper<Int>, edit model: Model, setting: Setting, verdict: Verdict) {
+  if model.first_to_settle(setting) is some(earlier) and earlier.verdict != verdict {
+    before = copy mapper
+    expect mapper.record(setting, verdict) fails Conflict { earlier }
+    expect mapper.report() == before.report()
+  } else {
+    mapper.record(setting, verdict)
+    model.trials.push(Trial { number: model.trials.size + 1, setting, verdict })
+  }
+}
+
+test "the mapper agrees with the model after every step" (shape: Shape, steps: List<Step>) {
+  dials = List.filled_by(shape.size, n => Dial { name: "dial {n}", levels: levels(shape[n]) })
+  var mapper = Mapper.new(dials), model = Model.new(shape)
+  for step in steps {
+    match step {
+      :answer_proposal(verdict) => if mapper.next_trial() is some(setting) {
+        record_in_both(edit mapper, edit model, setting, verdict)
+      }
+      :volunteer(pick, verdict) => {
+        setting = copy model.settings[Int(pick) % model.settings.size]
+        record_in_both(edit mapper, edit model, setting, verdict)
+      }
+    }
+
+    unknown = model.known_as(none)
+    expect if mapper.next_trial() is some(next) { unknown.has(next) } else { unknown.is_empty() }
+    expect mapper.unknown_count() == unknown.size
+    expect mapper.trials() == model.trials
+    for setting in model.settings {
+      expect mapper.verdict_of(setting) == model.verdict_of(setting)
+    }
+
+    expect_report(mapper.report(), model)
+  }
+}
