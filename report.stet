@@ -1,4 +1,5 @@
 // The result of a search, finished or not.
+import unicode
 
 // Each list is in the order of the first dial's levels, then the second's, and so on.
 pub data Report<Level: Key + Copy + Owned> {
@@ -16,3 +17,38 @@ pub data Report<Level: Key + Copy + Owned> {
 
 // The settings from `lowest` to `highest` on every dial, including both. There are `size` of them.
 pub data Region<Level: Key + Copy + Owned> { lowest: List<Level>, highest: List<Level>, size: Int }
+
+// Prints a table with a column for each dial.
+Report<Level: Key + Copy + Owned + Shown> is Shown {
+  fn text(self) -> Text {
+    var rows = List<List<Text>>()
+    add_row(edit rows, "", @dial_names)
+    add_section(edit rows, "highest passing", @highest_passing.map(setting => level_cells(setting)))
+    add_section(edit rows, "lowest failing", @lowest_failing.map(setting => level_cells(setting)))
+    add_section(edit rows, "unknown", @unknown.map(region => region.range_cells()))
+    unicode.format_table(rows, []).trim_suffix("\n")
+  }
+}
+
+// The title goes beside the section's first row.
+fn add_section(edit rows: List<List<Text>>, title: Str, section: [List<Text>]) {
+  if section.is_empty() { add_row(edit rows, title, ["(none)"]) }
+  for at, row in section {
+    add_row(edit rows, if at == 0 { title } else { "" }, row)
+  }
+}
+
+fn add_row(edit rows: List<List<Text>>, title: Str, cells: [Text]) {
+  var row: List<Text> = [title]
+  row.extend(cells)
+  rows.push(row)
+}
+
+fn level_cells<Level: Shown>(setting: [Level]) -> List<Text> { setting.map(level => "{level}") }
+
+fn Region.range_cells<Level: Key + Copy + Owned + Shown>(self) -> List<Text> {
+  List.filled_by(@lowest.size, dial => {
+    (low, high) = (@lowest[dial], @highest[dial])
+    if low == high { "{low}" } else { "{low} to {high}" }
+  })
+}

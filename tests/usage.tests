@@ -65,3 +65,32 @@ test "levels can be text" {
   mapper.record(["tape", "on"], :failed)
   expect mapper.next_trial() == ["tape", "off"]
 }
+
+test "a report prints as a table" {
+  var mapper = load_mapper()
+  mapper.record([100, 4], :passed)
+  mapper.record([10, 16], :passed)
+  expect "{mapper.report()}" == """
+                     users   size
+    highest passing  10      16
+                     100     4
+    lowest failing   (none)
+    unknown          10      64
+                     100     16 to 64
+                     1000    1 to 64
+    """
+}
+
+type Option = disk(Disk) | users(Int)
+type Disk = memory | ssd
+
+test "a variant lets each dial have its own kind of level" {
+  var mapper = Mapper<Option>.new([
+    Dial { name: "disk", levels: [:disk(:memory), :disk(:ssd)] },
+    Dial { name: "users", levels: [:users(1), :users(50)] },
+  ])
+
+  mapper.record([:disk(:ssd), :users(1)], :failed)
+  expect mapper.verdict_of([:disk(:ssd), :users(50)]) == :failed
+  expect "{mapper.report()}".contains("ssd")
+}
