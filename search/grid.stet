@@ -66,14 +66,10 @@ pub fn Region.meets(self, other: Region) -> Bool {
   every dial in 0..@spans.size { @spans[dial].meets(other.spans[dial]) }
 }
 
-// Adds to `pieces` the part of this region that's outside `hole`, as regions that don't overlap.
+// Adds to `pieces` the part of this region that's outside a hole that it meets, as regions that
+// don't overlap.
 pub fn Region.add_outside(take self, hole: Region, edit pieces: List<Region>) {
-  require hole.spans.size == @spans.size
-
-  if not @meets(hole) {
-    pieces.push(self)
-    return
-  }
+  require hole.spans.size == @spans.size, @meets(hole)
 
   // What sticks out of the hole is sliced off a dial at a time, until the rest is inside it.
   var rest = self

@@ -23,24 +23,3 @@ test "a region includes both of its corners" {
 test "a center isn't pulled toward one corner" {
   expect region_of([(0, 1), (0, 2), (0, 1), (2, 2), (0, 3), (0, 3)]).center() == [0, 1, 1, 2, 1, 2]
 }
-
-test "a region that misses the hole stays in one piece" {
-  var pieces = List<Region>()
-  region_of([(0, 3), (0, 1)]).add_outside(region_of([(1, 2), (2, 3)]), edit pieces)
-  expect pieces == [region_of([(0, 3), (0, 1)])]
-}
-
-test "each point outside the hole is in one piece" (
-  region_ends: [(Small, Small); 3],
-  hole_ends: [(Small, Small); 3],
-) {
-  region = region_of(region_ends)
-  hole = region_of(hole_ends)
-  var pieces = List<Region>()
-  region.add_outside(hole, edit pieces)
-
-  for n in 0..64 {
-    point: Point = [n / 16, n / 4 % 4, n % 4]
-    expect pieces.count(piece => piece.has(point)) == Int(region.has(point) and not hole.has(point))
-  }
-}

@@ -3,6 +3,7 @@
 // The unknown settings are kept as regions and never listed one by one, so the cost depends on the
 // number of trials and dials, and not on the size of the grid.
 import ./grid { Point, Region, Span, is_at_or_below }
+import ./regions
 
 pub type Verdict = passed | failed
 
@@ -53,18 +54,12 @@ pub fn Knowledge.record(edit self, take trial: Trial) fails Contradiction {
   if conflict is some(earlier) { fail Contradiction { earlier } }
 
   if @verdict_at(trial.point) is none {
-    @unknown = outside(replace(edit @unknown, []), region_settled_by(trial, @whole))
+    @unknown = regions.without(replace(edit @unknown, []), region_settled_by(trial, @whole))
     @edge.retain(each => not trial.settles(each.point))
     @edge.push(trial)
   }
 
   @trials.push(trial)
-}
-
-fn outside(take regions: List<Region>, hole: Region) -> List<Region> {
-  var pieces = List<Region>()
-  for region in take regions { region.add_outside(hole, edit pieces) }
-  pieces
 }
 
 fn region_settled_by(trial: Trial, whole: Region) -> Region {
