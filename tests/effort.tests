@@ -1,0 +1,103 @@
+// Checks that trials aren't wasted, on pretend systems with edges of several shapes.
+import boundary { Dial, Mapper, Verdict }
+
+type System = additive | multiplied | bottleneck | spherical
+
+// `turned` has how far each dial is turned, from 0 to 1, and `limit` is in the same range.
+fn System.passes(self, turned: [F64], limit: F64) -> Bool {
+  count = F64(turned.size)
+  var sum = 0.0, squares = 0.0, product = 1.0
+  for x in turned {
+    (sum, squares, product) = (sum + x, squares + x * x, product * x)
+  }
+
+  match self {
+    :additive => sum / count <= limit
+    :multiplied => product <= limit.pow(count)
+    :bottleneck => turned.all(x => x <= limit)
+    :spherical => squares / count <= limit * limit
+  }
+}
+
+fn mapper_of(sizes: [Int]) -> Mapper<Int> {
+  Mapper.new(List.filled_by(sizes.size, n => Dial {
+    name: "dial {n}",
+    levels: List.filled_by(sizes[n], level => level + 1),
+  }))
+}
+
+fn System.verdict(self, setting: [Int], sizes: [Int], limit: F64) -> Verdict {
+  turned = List.filled_by(sizes.size, dial => F64(setting[dial]) / F64(sizes[dial]))
+  if @passes(turned, limit) { :passed } else { :failed }
+}
+
+fn is_at_or_below(a: [Int], b: [Int]) -> Bool {
+  every dial in 0..a.size { a[dial] <= b[dial] }
+}
+
+// Counts the trials of a slow search that weighs every unknown setting, and tries the one that
+// settles the most in its worst case.
+fn exhaustive_trial_count(system: System, sizes: [Int], limit: F64) -> Int {
+  var unknown: List<List<Int>> = [[]], count = 0
+  for size in sizes {
+    unknown = unknown.flat_map(start => List.filled_by(size, level => start + [level + 1]))
+  }
+
+  loop {
+    at = unknown.find_max_by(setting => {
+      if_passed = unknown.count(other => is_at_or_below(other, setting))
+      if_failed = unknown.count(other => is_at_or_below(setting, other))
+      (min(if_passed, if_failed), max(if_passed, if_failed))
+    }) else return count
+
+    best = copy unknown[at]
+    match system.verdict(best, sizes, limit) {
+      :passed => unknown.retain(other => not is_at_or_below(other, best))
+      :failed => unknown.retain(other => not is_at_or_below(best, other))
+    }
+
+    count += 1
+  }
+}
+
+const shapes: List<List<Int>> = [[16, 16], [6, 6, 6], [12, 5, 3], [4, 4, 4, 4]]
+
+test "whole searches take at most a tenth more trials than if every setting were weighed" {
+  sizes = shapes[each(0..shapes.size)]
+  var trial_count = 0, exhaustive_count = 0
+  for system in System.all {
+    for limit in [0.3, 0.6, 0.9] {
+      var mapper = mapper_of(sizes)
+      while mapper.next_trial() is some(setting) {
+        mapper.record(setting, system.verdict(setting, sizes, limit))
+      }
+
+      trial_count += mapper.trials().size
+      exhaustive_count += exhaustive_trial_count(system, sizes, limit)
+    }
+  }
+
+  expect 10 * trial_count <= 11 * exhaustive_count
+}
+
+test "a hundred trials settle most of a trillion settings" {
+  system = each(System.all)
+  sizes = [10_000, 10_000, 10_000]
+  var mapper = mapper_of(sizes)
+  for _ in 0..100 {
+    setting = mapper.next_trial() else break
+    mapper.record(setting, system.verdict(setting, sizes, 0.6))
+  }
+
+  expect mapper.unknown_count() < 300_000_000_000
+}
+
+test "counts are exact on nearly as many settings as an Int holds" {
+  var mapper = mapper_of(List.filled(7, 511))
+  expect mapper.unknown_count() == 511.pow(7)
+  expect mapper.next_trial() == List.filled(7, 256)
+
+  mapper.record(List.filled(7, 256), each(Verdict.all))
+  expect mapper.unknown_count() == 511.pow(7) - 256.pow(7)
+  expect mapper.next_trial() is some(next) and mapper.verdict_of(next) is none
+}
