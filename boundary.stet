@@ -8,7 +8,7 @@ pub module
 import ./dials { Panel }
 import ./report
 import ./search/choice
-import ./search/knowledge { Knowledge }
+import ./search/knowledge { Knowledge, follows, is_settled }
 
 pub type Dial<Level: Key + Copy + Owned> = dials.Dial<Level>
 pub type DialError = dials.DialError
@@ -31,8 +31,13 @@ Conflict<Level: Key + Copy + Owned + Shown> is Shown {
 }
 
 pub type Mapper<Level: Key + Copy + Owned> { panel: Panel<Level>, known: Knowledge }
+  claim @panel.spans_exactly(@known.whole)
 
 pub fn Mapper.new(declared: [Dial<Level>]) -> Mapper<Level> fails DialError {
+  claim if succeeds {
+    result.panel.has_levels_of(declared) and result.known.trials.is_empty()
+  }
+
   panel = Panel.new(declared)
   Mapper { panel, known: Knowledge.new(panel.whole()) }
 }
@@ -40,6 +45,14 @@ pub fn Mapper.new(declared: [Dial<Level>]) -> Mapper<Level> fails DialError {
 // Proposes a setting to try, or returns none if they're all settled. It proposes the same one until
 // a verdict settles something.
 pub fn Mapper.next_trial(self) -> List<Level>? {
+  // A setting whose verdict follows from earlier trials is never proposed.
+  claim if result is some(setting) { @is_unknown(setting) }
+
+  // The search isn't over while any setting is unknown.
+  claim if result is none {
+    every setting: List<Level> { not @is_unknown(setting) }
+  }
+
   @panel.setting_at(try choice.next_point(@known.unknown))
 }
 
@@ -47,6 +60,33 @@ pub fn Mapper.next_trial(self) -> List<Level>? {
 // nothing.
 pub fn Mapper.record(edit self, setting: [Level], verdict: Verdict)
     fails SettingError | Conflict<Level> {
+  spec point_asked = (old @panel).locate(setting)
+  spec before = old @known.trials
+
+  // A verdict is rejected exactly when it contradicts an earlier trial, and that trial is named.
+  claim (fails SettingError) == not (old @panel).has_setting(setting)
+  claim if (old @panel).has_setting(setting) {
+    fails == any trial in before { follows(trial, point_asked) and trial.verdict != verdict }
+  }
+
+  claim if fails Conflict { earlier } {
+    @is_recorded(earlier)
+      and earlier.verdict != verdict
+      and follows(before[earlier.number - 1], point_asked)
+  }
+
+  // An accepted trial is added to the others, and a rejected one changes nothing.
+  claim if succeeds {
+    @known.trials.size == before.size + 1
+      and before.is_prefix_of(@known.trials)
+      and @known.trials[before.size].point == point_asked
+      and @known.trials[before.size].verdict == verdict
+  } else {
+    identical(self, old self)
+  }
+
+  claim identical(@panel, old @panel)
+
   point = @panel.point_of(setting)
   @known.record(knowledge.Trial { point, verdict }) catch contradiction {
     fail Conflict { earlier: @trial_at(contradiction.earlier) }
@@ -55,6 +95,14 @@ pub fn Mapper.record(edit self, setting: [Level], verdict: Verdict)
 
 // The verdict that follows from the trials so far, or none if the setting is still unknown.
 pub fn Mapper.verdict_of(self, setting: [Level]) -> Verdict? fails SettingError {
+  claim succeeds == @panel.has_setting(setting)
+  claim if succeeds { (result is none) == @is_unknown(setting) }
+  claim if succeeds {
+    every trial in @known.trials {
+      if follows(trial, @panel.locate(setting)) { result == trial.verdict }
+    }
+  }
+
   @known.verdict_at(@panel.point_of(setting))
 }
 
@@ -81,6 +129,22 @@ pub fn Mapper.trials(self) -> List<Trial<Level>> {
 }
 
 fn Mapper.trial_at(self, index: Size) -> Trial<Level> {
+  require index < @known.trials.size
+  claim result.number == index + 1 and @is_recorded(result)
+
   trial = @known.trials[index]
   Trial { number: index + 1, setting: @panel.setting_at(trial.point), verdict: trial.verdict }
+}
+
+// Whether this is a setting of the dials, and no trial so far settles it.
+spec fn Mapper.is_unknown(self, setting: [Level]) -> Bool {
+  @panel.has_setting(setting) and not is_settled(@known.trials, @panel.locate(setting))
+}
+
+// Whether the trial with this number really had this setting and verdict.
+spec fn Mapper.is_recorded(self, trial: Trial<Level>) -> Bool {
+  1 <= trial.number <= @known.trials.size
+    and @panel.has_setting(trial.setting)
+    and @known.trials[trial.number - 1].point == @panel.locate(trial.setting)
+    and @known.trials[trial.number - 1].verdict == trial.verdict
 }

@@ -41,12 +41,22 @@ type Scale<Level: Key + Copy + Owned> {
   levels: List<Level>,
   positions: Map<Level, Position>,
 }
+  claim @levels.size > 0
+  claim every position, level in @levels { @positions.get(level) == position }
+  claim every level, position in @positions {
+    position < @levels.size and @levels[position] == level
+  }
 
 fn Scale.new(dial: Dial<Level>) -> Scale<Level> fails DialError {
+  claim if succeeds { result.levels == dial.levels }
+
   if dial.levels.is_empty() { fail :no_levels(dial.name) }
 
   var positions = Map<Level, Position>()
   for position, level in dial.levels {
+    invariant every at in 0..position { positions.get(dial.levels[at]) == at }
+    invariant every seen, at in positions { at < position and dial.levels[at] == seen }
+
     if positions.has(level) { fail :repeated_level(dial.name, position) }
     positions[level] = position
   }
@@ -58,10 +68,14 @@ fn Scale.new(dial: Dial<Level>) -> Scale<Level> fails DialError {
 pub type Panel<Level: Key + Copy + Owned> { scales: List<Scale<Level>> }
 
 pub fn Panel.new(dials: [Dial<Level>]) -> Panel<Level> fails DialError {
+  claim if succeeds { result.has_levels_of(dials) }
+
   if dials.is_empty() { fail :no_dials }
 
   var scales = List<Scale<Level>>(), names = Set<Text>(), setting_count = 1
-  for dial in dials {
+  for at, dial in dials {
+    invariant scales.size == at and every i in 0..at { scales[i].levels == dials[i].levels }
+
     if names.has(dial.name) { fail :repeated_name(dial.name) }
     names.add(dial.name)
     scales.push(Scale.new(dial))
@@ -77,14 +91,24 @@ pub fn Panel.names(self) -> List<Text> { @scales.map(scale => scale.name) }
 
 // The region that holds every setting.
 pub fn Panel.whole(self) -> Region {
+  claim @spans_exactly(result)
+
   Region { spans: @scales.map(scale => Span { low: 0, high: scale.levels.size - 1 }) }
 }
 
 pub fn Panel.point_of(self, setting: [Level]) -> Point fails SettingError {
+  claim succeeds == @has_setting(setting)
+  claim if succeeds { @has_point(result) and result == @locate(setting) }
+
   if setting.size != @scales.size { fail :wrong_size(@scales.size, setting.size) }
 
   var point = Point()
   for dial, scale in @scales {
+    invariant point.size == dial
+    invariant every d in 0..dial {
+      point[d] < @scales[d].levels.size and @scales[d].levels[point[d]] == setting[d]
+    }
+
     position = scale.positions.get(setting[dial]) else fail :unknown_level(scale.name)
     point.push(position)
   }
@@ -93,5 +117,35 @@ pub fn Panel.point_of(self, setting: [Level]) -> Point fails SettingError {
 }
 
 pub fn Panel.setting_at(self, point: [Position]) -> List<Level> {
+  proved require @has_point(point)
+  claim @has_setting(result) and @locate(result) == point
+
   List.filled_by(@scales.size, dial => @scales[dial].levels[point[dial]])
+}
+
+pub spec fn Panel.has_levels_of(self, dials: [Dial<Level>]) -> Bool {
+  @scales.size == dials.size
+    and every at in 0..dials.size { @scales[at].levels == dials[at].levels }
+}
+
+pub spec fn Panel.spans_exactly(self, region: Region) -> Bool {
+  region.spans.size == @scales.size and every dial in 0..@scales.size {
+    region.spans[dial].low == 0 and region.spans[dial].high == @scales[dial].levels.size - 1
+  }
+}
+
+pub spec fn Panel.has_point(self, point: [Position]) -> Bool {
+  point.size == @scales.size
+    and every dial in 0..point.size { point[dial] < @scales[dial].levels.size }
+}
+
+pub spec fn Panel.has_setting(self, setting: [Level]) -> Bool {
+  setting.size == @scales.size
+    and every dial in 0..setting.size { @scales[dial].levels.has(setting[dial]) }
+}
+
+// Where each level of a setting was declared. It means nothing unless `has_setting` is true.
+pub spec fn Panel.locate(self, setting: [Level]) -> [Position] {
+  range_list(0, min(setting.size, @scales.size))
+    .map(dial => @scales[dial].levels.find(setting[dial]) else 0)
 }

@@ -2,7 +2,7 @@
 //
 // It scores the centers of the largest regions, and then moves the best of those along one dial at
 // a time, for as long as its score improves.
-import ./grid { Point, Position, Region, Span }
+import ./grid { Point, Position, Region, Span, times_covered }
 
 // These two only trade the time that a choice takes against how good it is.
 const centers_to_try = 16
@@ -18,11 +18,18 @@ data Section { span: Span, each: Gain }
 
 // Returns an unknown point, or none if there isn't one.
 pub fn next_point(unknown: [Region]) -> Point? {
+  claim (result is none) == unknown.is_empty()
+  claim if result is some(point) { times_covered(unknown, point) > 0 }
+
   centers = largest(unknown).map(at => unknown[at].center())
   var point = try centers.max_by(center => gain_at(center, unknown).score())
   for _ in 0..max_rounds {
+    invariant times_covered(unknown, point) > 0
+
     var has_moved = false
     for dial in 0..point.size {
+      invariant times_covered(unknown, point) > 0
+
       var moved = copy point
       moved[dial] = best_position(sections_along(dial, point, unknown), point[dial])
 

@@ -12,6 +12,8 @@ pub data Span { low: Position, high: Position } where low <= high
 pub data Region { spans: List<Span> }
 
 pub fn is_at_or_below(lower: [Position], upper: [Position]) -> Bool {
+  claim result == is_no_higher(lower, upper)
+
   lower.size == upper.size and every dial in 0..lower.size { lower[dial] <= upper[dial] }
 }
 
@@ -33,6 +35,8 @@ pub fn Span.count_up_to(self, position: Position) -> Int { max(min(position, @hi
 pub fn Span.count_from(self, position: Position) -> Int { max(@high - max(position, @low) + 1, 0) }
 
 pub fn Region.has(self, point: [Position]) -> Bool {
+  claim result == lies_in(point, self)
+
   point.size == @spans.size and every dial in 0..point.size { @spans[dial].has(point[dial]) }
 }
 
@@ -50,6 +54,8 @@ pub fn Region.highest(self) -> Point { @spans.map(span => span.high) }
 // A point in the middle. Spans with two middle positions take turns to round down and up, or on
 // dials with only two levels this would be the lowest corner.
 pub fn Region.center(self) -> Point {
+  claim lies_in(result, self)
+
   var point = Point(), rounds_up = false
   for span in @spans {
     point.push((span.low + span.high + Int(rounds_up)) / 2)
@@ -70,10 +76,32 @@ pub fn Region.meets(self, other: Region) -> Bool {
 // don't overlap.
 pub fn Region.add_outside(take self, hole: Region, edit pieces: List<Region>) {
   require hole.spans.size == @spans.size, @meets(hole)
+  claim if all_have_dials(old pieces, hole.spans.size) { all_have_dials(pieces, hole.spans.size) }
+  claim every point: Point {
+    times_covered(pieces, point)
+      == times_covered(old pieces, point)
+        + Int(lies_in(point, old self) and not lies_in(point, hole))
+  }
 
   // What sticks out of the hole is sliced off a dial at a time, until the rest is inside it.
   var rest = self
   for dial, limit in hole.spans {
+    invariant rest.spans.size == hole.spans.size
+    invariant every d in 0..hole.spans.size { rest.spans[d].meets(hole.spans[d]) }
+    invariant every d in 0..dial {
+      hole.spans[d].low <= rest.spans[d].low and rest.spans[d].high <= hole.spans[d].high
+    }
+
+    invariant if all_have_dials(old pieces, hole.spans.size) {
+      all_have_dials(pieces, hole.spans.size)
+    }
+
+    invariant every point: Point {
+      times_covered(pieces, point) + Int(lies_in(point, rest) and not lies_in(point, hole))
+        == times_covered(old pieces, point)
+          + Int(lies_in(point, old self) and not lies_in(point, hole))
+    }
+
     span = rest.spans[dial]
     if span.low < limit.low {
       pieces.push(rest.with_span(dial, Span { low: span.low, high: limit.low - 1 }))
@@ -83,12 +111,46 @@ pub fn Region.add_outside(take self, hole: Region, edit pieces: List<Region>) {
       pieces.push(rest.with_span(dial, Span { low: limit.high + 1, high: span.high }))
     }
 
-    rest.spans[dial] = Span { low: max(span.low, limit.low), high: min(span.high, limit.high) }
+    inside = Span { low: max(span.low, limit.low), high: min(span.high, limit.high) }
+    rest = rest.with_span(dial, inside)
   }
 }
 
-fn Region.with_span(self, dial: Size, span: Span) -> Region {
+// This region with one of its spans replaced.
+pub fn Region.with_span(self, dial: Size, span: Span) -> Region {
+  require dial < @spans.size
+  claim result.spans == @spans.with_item_at(dial, span)
+  claim every point: Point {
+    lies_in(point, result) == (lies_in_apart_from(dial, point, self) and span.has(point[dial]))
+  }
+
   var spans = copy @spans
   spans[dial] = span
   Region { spans }
+}
+
+// The claims of the whole search are written in these terms.
+
+pub spec fn is_no_higher(a: [Position], b: [Position]) -> Bool {
+  a.size == b.size and every dial in 0..a.size { a[dial] <= b[dial] }
+}
+
+pub spec fn lies_in(point: [Position], region: Region) -> Bool {
+  point.size == region.spans.size and every dial in 0..point.size {
+    region.spans[dial].low <= point[dial] <= region.spans[dial].high
+  }
+}
+
+pub spec fn lies_in_apart_from(dial: Int, point: [Position], region: Region) -> Bool {
+  point.size == region.spans.size and every other in 0..point.size {
+    other == dial or region.spans[other].low <= point[other] <= region.spans[other].high
+  }
+}
+
+pub spec fn times_covered(regions: [Region], point: [Position]) -> Int {
+  regions.count(region => lies_in(point, region))
+}
+
+pub spec fn all_have_dials(regions: [Region], count: Int) -> Bool {
+  every region in regions { region.spans.size == count }
 }

@@ -2,7 +2,9 @@
 //
 // The unknown settings are kept as regions and never listed one by one, so the cost depends on the
 // number of trials and dials, and not on the size of the grid.
-import ./grid { Point, Region, Span, is_at_or_below }
+import ./grid {
+  Point, Position, Region, Span, is_at_or_below, is_no_higher, lies_in, times_covered,
+}
 import ./regions
 
 pub type Verdict = passed | failed
@@ -20,9 +22,33 @@ pub type Knowledge {
   // The highest passing trials and the lowest failing ones, in the order they were recorded.
   pub readonly edge: List<Trial>,
 }
+  claim every trial in @trials { lies_in(trial.point, @whole) }
+  claim grid.all_have_dials(@unknown, @whole.spans.size)
+
+  // No two trials contradict each other.
+  claim every a in @trials {
+    every b in @trials {
+      if follows(a, b.point) { a.verdict == b.verdict }
+    }
+  }
+
+  // A point that the trials leave open is in one unknown region, and any other is in none.
+  claim every point: Point {
+    times_covered(@unknown, point) == Int(lies_in(point, @whole) and not is_settled(@trials, point))
+  }
+
+  // The edge is made of real trials. It settles all the others, and none of it settles any more of
+  // it.
+  claim every trial in @edge { @trials.has(trial) }
+  claim every trial in @trials { is_settled(@edge, trial.point) }
+  claim every i in 0..@edge.size {
+    every j in 0..@edge.size { i == j or not follows(@edge[i], @edge[j].point) }
+  }
 
 // Whether a trial's verdict carries over to a point.
-pub fn Trial.settles(self, point: [Size]) -> Bool {
+pub fn Trial.settles(self, point: [Position]) -> Bool {
+  claim result == follows(self, point)
+
   match @verdict {
     :passed => is_at_or_below(point, @point)
     :failed => is_at_or_below(@point, point)
@@ -30,11 +56,18 @@ pub fn Trial.settles(self, point: [Size]) -> Bool {
 }
 
 pub fn Knowledge.new(whole: Region) -> Knowledge {
+  claim result.whole == whole and result.trials.is_empty()
+
   Knowledge { whole, trials: [], unknown: [whole], edge: [] }
 }
 
 // The verdict that follows from the trials, if any does.
-pub fn Knowledge.verdict_at(self, point: [Size]) -> Verdict? {
+pub fn Knowledge.verdict_at(self, point: [Position]) -> Verdict? {
+  claim (result is none) == not is_settled(@trials, point)
+  claim every trial in @trials {
+    if follows(trial, point) { result == trial.verdict }
+  }
+
   @edge.first_where(trial => trial.settles(point))?.verdict
 }
 
@@ -48,7 +81,16 @@ pub fn Knowledge.unknown_in_order(self) -> List<Region> {
 }
 
 pub fn Knowledge.record(edit self, take trial: Trial) fails Contradiction {
-  require @whole.has(trial.point)
+  proved require lies_in(trial.point, @whole)
+  claim fails == (old @trials).any(earlier => contradicts(earlier, old trial))
+  claim if fails Contradiction { earlier } {
+    earlier < @trials.size
+      and contradicts(@trials[earlier], old trial)
+      and every at in 0..earlier { not contradicts(@trials[at], old trial) }
+  }
+
+  claim if fails { identical(self, old self) } else { @trials == old @trials + [old trial] }
+  claim @whole == old @whole
 
   conflict = @trials.find_where(each => each.verdict != trial.verdict and each.settles(trial.point))
   if conflict is some(earlier) { fail Contradiction { earlier } }
@@ -63,7 +105,11 @@ pub fn Knowledge.record(edit self, take trial: Trial) fails Contradiction {
 }
 
 fn region_settled_by(trial: Trial, whole: Region) -> Region {
-  require whole.has(trial.point)
+  proved require lies_in(trial.point, whole)
+  claim result.spans.size == whole.spans.size
+  claim every point: Point {
+    lies_in(point, result) == (lies_in(point, whole) and follows(trial, point))
+  }
 
   spans = List.filled_by(whole.spans.size, dial => match trial.verdict {
     :passed => Span { low: whole.spans[dial].low, high: trial.point[dial] }
@@ -71,4 +117,21 @@ fn region_settled_by(trial: Trial, whole: Region) -> Region {
   })
 
   Region { spans }
+}
+
+// Whether a point's verdict follows from a trial, given that turning a dial up never helps.
+pub spec fn follows(trial: Trial, point: [Position]) -> Bool {
+  if trial.verdict is :passed {
+    is_no_higher(point, trial.point)
+  } else {
+    is_no_higher(trial.point, point)
+  }
+}
+
+pub spec fn is_settled(trials: [Trial], point: [Position]) -> Bool {
+  any trial in trials { follows(trial, point) }
+}
+
+pub spec fn contradicts(earlier: Trial, trial: Trial) -> Bool {
+  follows(earlier, trial.point) and earlier.verdict != trial.verdict
 }

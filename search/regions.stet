@@ -1,27 +1,65 @@
 // A set of points that's kept as a list of regions that don't overlap.
-import ./grid { Region, Span }
+import ./grid { Point, Region, Span, all_have_dials, lies_in, times_covered }
 
 // Removes the points that are in `hole`.
 pub fn without(take regions: List<Region>, hole: Region) -> List<Region> {
+  proved require all_have_dials(regions, hole.spans.size)
+  claim all_have_dials(result, hole.spans.size)
+  claim every point: Point {
+    times_covered(result, point)
+      == if lies_in(point, hole) { 0 } else { times_covered(old regions, point) }
+  }
+
   var untouched = List<Region>(), pieces = List<Region>()
-  for region in take regions {
+  for at, region in take regions {
+    invariant all_have_dials(untouched, hole.spans.size) and all_have_dials(pieces, hole.spans.size)
+    invariant every point: Point {
+      times_covered(untouched, point) + times_covered(pieces, point)
+        == if lies_in(point, hole) { 0 } else { times_covered((old regions)[..at], point) }
+    }
+
     if region.meets(hole) { region.add_outside(hole, edit pieces) } else { untouched.push(region) }
   }
 
   // One cut often leaves pieces of neighboring regions that fit together. Merging them keeps the
   // list several times shorter, which makes choosing faster and the report easier to read.
-  for dial in reverse 0..hole.spans.size { pieces = merged_along(dial, pieces) }
+  spec unmerged = pieces
+  for dial in reverse 0..hole.spans.size {
+    invariant all_have_dials(pieces, hole.spans.size)
+    invariant every point: Point {
+      times_covered(pieces, point) == times_covered(unmerged, point)
+    }
+
+    pieces = merged_along(dial, pieces)
+  }
+
   untouched.append(pieces)
   untouched
 }
 
 fn merged_along(dial: Size, take regions: List<Region>) -> List<Region> {
+  claim every count: Size {
+    if all_have_dials(old regions, count) { all_have_dials(result, count) }
+  }
+
+  claim every point: Point {
+    times_covered(result, point) == times_covered(old regions, point)
+  }
+
   regions.sort_with((a, b) => lines_up_before(a, b, dial))
+  spec sorted = regions
   var merged = List<Region>()
-  for region in take regions {
-    if merged.last() is some(last) and runs_into(last, region, dial) {
-      span = last.spans[dial].joined(region.spans[dial])
-      merged[merged.size - 1].spans[dial] = span
+  for at, region in take regions {
+    invariant every count: Size {
+      if all_have_dials(sorted, count) { all_have_dials(merged, count) }
+    }
+
+    invariant every point: Point {
+      times_covered(merged, point) == times_covered(sorted[..at], point)
+    }
+
+    if merged.last() is some(last) and join(last, region, dial) is some(both) {
+      merged[merged.size - 1] = both
     } else {
       merged.push(region)
     }
@@ -30,11 +68,18 @@ fn merged_along(dial: Size, take regions: List<Region>) -> List<Region> {
   merged
 }
 
-// Whether the two differ only on this dial, where `next` begins just after `first` ends.
-fn runs_into(first: Region, next: Region, dial: Size) -> Bool {
-  first.spans[dial].high + 1 == next.spans[dial].low and every other in 0..first.spans.size {
-    other == dial or first.spans[other] == next.spans[other]
+// Makes one region of two that differ only on this dial, if `next` begins just after `first` ends.
+fn join(first: Region, next: Region, dial: Size) -> Region? {
+  claim if result is some(both) { both.spans.size == first.spans.size }
+  claim if result is some(both) {
+    every point: Point {
+      Int(lies_in(point, both)) == Int(lies_in(point, first)) + Int(lies_in(point, next))
+    }
   }
+
+  if first.spans[dial].high + 1 != next.spans[dial].low { return none }
+  if first.with_span(dial, next.spans[dial]) != next { return none }
+  first.with_span(dial, first.spans[dial].joined(next.spans[dial]))
 }
 
 // An order that puts regions next to each other if they differ only on this dial.
