@@ -8,6 +8,7 @@ pub module
 import ./dials { Panel }
 import ./report
 import ./search/choice
+import ./search/grid { is_no_higher }
 import ./search/knowledge { Knowledge, follows, is_settled }
 
 pub type Dial<Level: Key + Copy + Owned> = dials.Dial<Level>
@@ -111,15 +112,67 @@ pub fn Mapper.unknown_count(self) -> Int { @known.unknown.sum(region => region.s
 
 // The map so far. It can be asked for at any point in the search.
 pub fn Mapper.report(self) -> Report<Level> {
+  claim @is_edge(result.highest_passing, :passed) and @is_edge(result.lowest_failing, :failed)
+
+  // An unknown setting is in one listed region, and a settled one is in none.
+  claim every setting: List<Level> {
+    if @panel.has_setting(setting) {
+      result.unknown.count(region => @is_inside(setting, region)) == Int(@is_unknown(setting))
+    }
+  }
+
   Report {
     dial_names: @panel.names(),
-    highest_passing: @known.edge_points(:passed).map(point => @panel.setting_at(point)),
-    lowest_failing: @known.edge_points(:failed).map(point => @panel.setting_at(point)),
-    unknown: @known.unknown_in_order().map(region => Region {
-      lowest: @panel.setting_at(region.lowest()),
-      highest: @panel.setting_at(region.highest()),
-      size: region.size(),
-    }),
+    highest_passing: @edge(:passed),
+    lowest_failing: @edge(:failed),
+    unknown: @unknown_regions(),
+  }
+}
+
+fn Mapper.edge(self, verdict: Verdict) -> List<List<Level>> {
+  claim @is_edge(result, verdict)
+
+  points = @known.edge_points(verdict)
+  settings = points.map(point => @panel.setting_at(point))
+  prove every at in 0..points.size {
+    @panel.has_setting(settings[at]) and @panel.locate(settings[at]) == points[at]
+  }
+
+  settings
+}
+
+fn Mapper.unknown_regions(self) -> List<Region<Level>> {
+  claim every setting: List<Level> {
+    if @panel.has_setting(setting) {
+      result.count(region => @is_inside(setting, region))
+        == grid.times_covered(@known.unknown, @panel.locate(setting))
+    }
+  }
+
+  ordered = @known.unknown_in_order()
+  var listed = List<Region<Level>>()
+  for at, region in ordered {
+    invariant every setting: List<Level> {
+      listed.count(each => @is_inside(setting, each))
+        == grid.times_covered(ordered[..at], @panel.locate(setting))
+    }
+
+    listed.push(@in_levels(region))
+  }
+
+  listed
+}
+
+fn Mapper.in_levels(self, region: grid.Region) -> Region<Level> {
+  proved require @panel.has_point(region.lowest()) and @panel.has_point(region.highest())
+  claim every setting: List<Level> {
+    @is_inside(setting, result) == grid.lies_in(@panel.locate(setting), region)
+  }
+
+  Region {
+    lowest: @panel.setting_at(region.lowest()),
+    highest: @panel.setting_at(region.highest()),
+    size: region.size(),
   }
 }
 
@@ -147,4 +200,17 @@ spec fn Mapper.is_recorded(self, trial: Trial<Level>) -> Bool {
     and @panel.has_setting(trial.setting)
     and @known.trials[trial.number - 1].point == @panel.locate(trial.setting)
     and @known.trials[trial.number - 1].verdict == trial.verdict
+}
+
+// Whether these are the highest settings that passed, or the lowest that failed. Each had a trial
+// with this verdict, none is at or below another, and every trial with this verdict follows from
+// one.
+spec fn Mapper.is_edge(self, settings: [List<Level>], verdict: Verdict) -> Bool {
+  (every setting in settings { @panel.has_setting(setting) })
+    and knowledge.is_edge(settings.map(setting => @panel.locate(setting)), verdict, @known.trials)
+}
+
+spec fn Mapper.is_inside(self, setting: [Level], region: Region<Level>) -> Bool {
+  is_no_higher(@panel.locate(region.lowest), @panel.locate(setting))
+    and is_no_higher(@panel.locate(setting), @panel.locate(region.highest))
 }

@@ -73,10 +73,17 @@ pub fn Knowledge.verdict_at(self, point: [Position]) -> Verdict? {
 
 // The highest passing points, or the lowest failing ones.
 pub fn Knowledge.edge_points(self, verdict: Verdict) -> List<Point> {
+  claim is_edge(result, verdict, @trials)
+
   @edge.filter(trial => trial.verdict == verdict).map(trial => trial.point).sorted()
 }
 
 pub fn Knowledge.unknown_in_order(self) -> List<Region> {
+  claim is_permutation(result, @unknown)
+  claim every point: Point {
+    times_covered(result, point) == times_covered(@unknown, point)
+  }
+
   @unknown.sorted_by(region => region.lowest())
 }
 
@@ -119,13 +126,13 @@ fn region_settled_by(trial: Trial, whole: Region) -> Region {
   Region { spans }
 }
 
-// Whether a point's verdict follows from a trial, given that turning a dial up never helps.
+// Whether a verdict at one point must hold at another, given that turning a dial up never helps.
+pub spec fn carries_over(verdict: Verdict, from: [Position], to: [Position]) -> Bool {
+  if verdict is :passed { is_no_higher(to, from) } else { is_no_higher(from, to) }
+}
+
 pub spec fn follows(trial: Trial, point: [Position]) -> Bool {
-  if trial.verdict is :passed {
-    is_no_higher(point, trial.point)
-  } else {
-    is_no_higher(trial.point, point)
-  }
+  carries_over(trial.verdict, trial.point, point)
 }
 
 pub spec fn is_settled(trials: [Trial], point: [Position]) -> Bool {
@@ -134,4 +141,19 @@ pub spec fn is_settled(trials: [Trial], point: [Position]) -> Bool {
 
 pub spec fn contradicts(earlier: Trial, trial: Trial) -> Bool {
   follows(earlier, trial.point) and earlier.verdict != trial.verdict
+}
+
+// Whether these are the highest points that passed, or the lowest that failed: each had a trial
+// with this verdict, none is at or below another, and every trial with this verdict follows from
+// one.
+pub spec fn is_edge(points: [Point], verdict: Verdict, trials: [Trial]) -> Bool {
+  (every point in points {
+    any trial in trials { trial.point == point and trial.verdict == verdict }
+  })
+    and (every i in 0..points.size {
+      every j in 0..points.size { i == j or not is_no_higher(points[i], points[j]) }
+    })
+    and every trial in trials {
+      trial.verdict != verdict or any point in points { carries_over(verdict, point, trial.point) }
+    }
 }
