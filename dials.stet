@@ -54,9 +54,6 @@ fn Scale.new(dial: Dial<Level>) -> Scale<Level> fails DialError {
 
   var positions = Map<Level, Position>()
   for position, level in dial.levels {
-    invariant every at in 0..position { positions.get(dial.levels[at]) == at }
-    invariant every seen, at in positions { at < position and dial.levels[at] == seen }
-
     if positions.has(level) { fail :repeated_level(dial.name, position) }
     positions[level] = position
   }
@@ -105,9 +102,6 @@ pub fn Panel.point_of(self, setting: [Level]) -> Point fails SettingError {
   var point = Point()
   for dial, scale in @scales {
     invariant point.size == dial
-    invariant every d in 0..dial {
-      point[d] < @scales[d].levels.size and @scales[d].levels[point[d]] == setting[d]
-    }
 
     position = scale.positions.get(setting[dial]) else fail :unknown_level(scale.name)
     point.push(position)

@@ -28,8 +28,6 @@ pub fn next_point(unknown: [Region]) -> Point? {
 
     var has_moved = false
     for dial in 0..point.size {
-      invariant times_covered(unknown, point) > 0
-
       var moved = copy point
       moved[dial] = best_position(sections_along(dial, point, unknown), point[dial])
 

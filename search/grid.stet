@@ -87,13 +87,10 @@ pub fn Region.add_outside(take self, hole: Region, edit pieces: List<Region>) {
   var rest = self
   for dial, limit in hole.spans {
     invariant rest.spans.size == hole.spans.size
-    invariant every d in 0..hole.spans.size { rest.spans[d].meets(hole.spans[d]) }
+
+    // After the last dial the rest is all inside the hole, which is why it can be dropped.
     invariant every d in 0..dial {
       hole.spans[d].low <= rest.spans[d].low and rest.spans[d].high <= hole.spans[d].high
-    }
-
-    invariant if all_have_dials(old pieces, hole.spans.size) {
-      all_have_dials(pieces, hole.spans.size)
     }
 
     invariant every point: Point {

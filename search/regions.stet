@@ -12,7 +12,6 @@ pub fn without(take regions: List<Region>, hole: Region) -> List<Region> {
 
   var untouched = List<Region>(), pieces = List<Region>()
   for at, region in take regions {
-    invariant all_have_dials(untouched, hole.spans.size) and all_have_dials(pieces, hole.spans.size)
     invariant every point: Point {
       times_covered(untouched, point) + times_covered(pieces, point)
         == if lies_in(point, hole) { 0 } else { times_covered((old regions)[..at], point) }
@@ -23,12 +22,8 @@ pub fn without(take regions: List<Region>, hole: Region) -> List<Region> {
 
   // One cut often leaves pieces of neighboring regions that fit together. Merging them keeps the
   // list several times shorter, which makes choosing faster and the report easier to read.
-  spec unmerged = pieces
   for dial in reverse 0..hole.spans.size {
     invariant all_have_dials(pieces, hole.spans.size)
-    invariant every point: Point {
-      times_covered(pieces, point) == times_covered(unmerged, point)
-    }
 
     pieces = merged_along(dial, pieces)
   }
@@ -50,10 +45,6 @@ fn merged_along(dial: Size, take regions: List<Region>) -> List<Region> {
   spec sorted = regions
   var merged = List<Region>()
   for at, region in take regions {
-    invariant every count: Size {
-      if all_have_dials(sorted, count) { all_have_dials(merged, count) }
-    }
-
     invariant every point: Point {
       times_covered(merged, point) == times_covered(sorted[..at], point)
     }
