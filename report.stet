@@ -17,6 +17,7 @@ pub data Report<Level: Key + Copy + Owned> {
 
 // The settings from `lowest` to `highest` on every dial, including both. There are `size` of them.
 pub data Region<Level: Key + Copy + Owned> { lowest: List<Level>, highest: List<Level>, size: Int }
+  where lowest.size == highest.size
 
 // Prints a table with a column for each dial.
 Report<Level: Key + Copy + Owned + Shown> is Shown {
