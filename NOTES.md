@@ -17,3 +17,12 @@
    nothing changes.
 5. What's listed as unknown is exactly what my trials leave open, with no setting listed twice.
 6. My trials aren't wasted: each proposal settles much of what remains, whichever way it goes.
+
+## Other rules
+- A verdict that agrees with what's already known is accepted. It's numbered and kept as a trial,
+  and settles nothing new.
+- Trials are numbered from 1, and a rejected verdict takes no number.
+- The same dials and trials, in the same order, always give the same proposal. Asking doesn't
+  reserve it, so only one trial is out at a time.
+- A report's lists are ordered by the first dial's levels, then the second's, and so on. How the
+  unknown settings are split into regions depends on the order of the trials.

@@ -1,3 +1,92 @@
 # boundary
 
-Finds the edge between passing and failing settings across several ordered dials. See SPEC.md.
+Finds the edge between passing and failing settings across several ordered dials, when each trial
+is expensive. It assumes that turning any dial up can only make passing harder. So a pass settles
+every setting at or below it, a failure settles every setting at or above it, and the package picks
+each next trial to settle much of what's left. You run the trials.
+
+Add it to your project with `stet add PATH/TO/THIS/FOLDER load/boundary`, and then:
+
+```stet
+import load/boundary { Dial, Mapper }
+
+fn main() {
+  var mapper = Mapper<Int>.new([
+    Dial { name: "users", levels: [10, 100, 1000] },
+    Dial { name: "message KB", levels: [1, 4, 16, 64] },
+  ])
+
+  while mapper.next_trial() is some(setting) {
+    held_up = setting[0] * setting[1] <= 1000  // Run your load test here.
+    mapper.record(setting, if held_up { :passed } else { :failed })
+  }
+
+  Console.print("{mapper.report()}")
+}
+```
+```text
+                 users   message KB
+highest passing  10      64
+                 100     4
+                 1000    1
+lowest failing   100     16
+                 1000    4
+unknown          (none)
+```
+
+demo/main.stet is a longer example, with three dials, a budget of trials and a rejected verdict.
+
+## The calls
+A dial's levels go from the easiest to the hardest, and only that order counts. They can be numbers,
+text or any other type that can be a Map's key. To mix kinds, use a variant. A setting is a list
+with one level for each dial, in the order that you declared the dials.
+
+| Call | What it does |
+|-|-|
+| `Mapper.new(dials)` | Starts a search. Fails with a `DialError` if there are no dials, a dial has no levels, a name or a level is repeated, or there are 2^63 settings or more. |
+| `next_trial()` | Proposes a setting, or returns none when all are settled. |
+| `record(setting, verdict)` | Records `:passed` or `:failed` for any setting, proposed or not. Fails with `Conflict { earlier }` if that contradicts an earlier trial, and with a `SettingError` if the setting isn't on the dials. |
+| `verdict_of(setting)` | The verdict that follows from the trials so far, or none. |
+| `unknown_count()` | How many settings are still unknown. |
+| `report()` | The map so far: `highest_passing`, `lowest_failing` and `unknown`. That last is a list of regions, each from a `lowest` to a `highest` setting. It prints as a table. |
+| `trials()` | The accepted trials, each with its `number`, `setting` and `verdict`. |
+
+To resume a search, save the trials and record them in a new mapper. If a conflict shows that the
+earlier trial was the faulty one, do the same and leave that one out.
+
+## What's proved
+- A setting whose verdict follows from earlier trials is never proposed, and proposals only stop
+  when every setting is settled.
+- No listed passing setting lies at or below another on every dial, and the same goes for the
+  failing ones. Each had a trial with that verdict, and every trial follows from a listed one.
+- Each unknown setting is in exactly one listed region, and no settled one is in any.
+- A verdict on a valid setting is rejected exactly when it contradicts an earlier trial. The trial
+  that's named is one that it contradicts, and a rejection changes nothing.
+- `verdict_of` gives the verdict that follows from the trials, and none if there isn't one.
+
+The proofs are checked for levels that are Ints, and cover calls that return. Some checks of indexes
+and overflow are left to run time.
+
+## What's only tested
+- How good the proposals are. One dial takes no more trials than a binary search. On small grids,
+  whole searches take at most a tenth more trials than weighing every unknown setting would.
+- The counts, the order of the report's lists, its printed form, the list from `trials()`, and that
+  a conflict names the earliest trial.
+- Which dials are accepted, and levels of other types.
+
+tests/model.tests compares the mapper with a plain model that looks at every setting.
+
+## How far it scales
+No search can finish without trying every setting on the edge, so a large map takes many trials.
+Give it a budget, and read the report at any point. Settings are never listed one by one, but with
+many dials the unknown regions multiply as trials are added, and so do time and memory. These are
+from bench/main.stet:
+
+| Dials | Trials | On the edge | Left unknown | Slowest proposal and record |
+|-|-:|-:|-:|-:|
+| 1 of 1,000,000 levels | 20 | 2 | none | under 1 ms |
+| 3 of 10 levels | 130 | 88 | none | under 1 ms |
+| 3 of 50 levels | 2,769 | 1,716 | none | about 1 ms |
+| 3 of 100,000 levels | stopped at 1,000 | 928 | 8% | about 30 ms |
+| 6 of 100 levels | stopped at 300 | 300 | 72% | about 250 ms |
+| 10 of 10 levels | stopped at 150 | 148 | 93% | about 250 ms |
