@@ -164,7 +164,7 @@ fn Mapper.unknown_regions(self) -> List<Region<Level>> {
 }
 
 fn Mapper.in_levels(self, region: grid.Region) -> Region<Level> {
-  proved require @panel.has_point(region.lowest()) and @panel.has_point(region.highest())
+  proved require @panel.has_region(region)
   claim every setting: List<Level> {
     @is_inside(setting, result) == grid.lies_in(@panel.locate(setting), region)
   }

@@ -133,6 +133,10 @@ pub spec fn Panel.has_point(self, point: [Position]) -> Bool {
     and every dial in 0..point.size { point[dial] < @scales[dial].levels.size }
 }
 
+pub spec fn Panel.has_region(self, region: Region) -> Bool {
+  @has_point(region.spans.map(span => span.high))
+}
+
 pub spec fn Panel.has_setting(self, setting: [Level]) -> Bool {
   setting.size == @scales.size
     and every dial in 0..setting.size { @scales[dial].levels.has(setting[dial]) }
