@@ -32,4 +32,9 @@ test "errors say what's wrong" {
   expect "{DialError.repeated_level("users", 2)}"
     == "the dial users repeats an earlier level at index 2"
   expect "{SettingError.wrong_size(2, 1)}" == "the setting has 1 level for 2 dials"
+  expect "{SettingError.unknown_level("a")}" == "the setting has a level that the dial a doesn't"
+  expect "{DialError.no_dials}" == "there are no dials"
+  expect "{DialError.repeated_name("a")}" == "two dials are called a"
+  expect "{DialError.no_levels("a")}" == "the dial a has no levels"
+  expect "{DialError.too_many_settings}" == "the dials have more settings than an Int can count"
 }
