@@ -7,6 +7,28 @@ test "pieces that fit together are merged" {
   expect without(stairs, rectangle(0, 9, 0, 6)) == [rectangle(0, 5, 7, 9)]
 }
 
+test "pieces are merged along every dial, in whatever order they come" {
+  (along, across) = (each(0..6), each(0..6))
+  if along == across { return }
+
+  // Two rows of two regions each, mixed up, with the hole taking the lowest level of a third dial.
+  cut = [0, 1, 2].filter(dial => dial != along and dial != across)[0]
+  whole = Region { spans: List.filled(6, Span { low: 0, high: 9 }) }
+  (first, second) = (Span { low: 0, high: 3 }, Span { low: 4, high: 9 })
+  near = whole.with_span(across, Span { low: 0, high: 2 })
+  far = whole.with_span(across, Span { low: 5, high: 9 })
+  regions = [
+    near.with_span(along, second),
+    far.with_span(along, first),
+    near.with_span(along, first),
+    far.with_span(along, second),
+  ]
+
+  left = without(regions, whole.with_span(cut, Span { low: 0, high: 0 }))
+  expect left.sorted_by(region => region.lowest())
+    == [near, far].map(row => row.with_span(cut, Span { low: 1, high: 9 }))
+}
+
 test "pieces with a gap between them, or of different heights, stay apart" {
   hole = rectangle(0, 9, 0, 6)
   expect without([rectangle(0, 1, 0, 9), rectangle(3, 4, 0, 9)], hole).size == 2

@@ -101,3 +101,21 @@ test "counts are exact on nearly as many settings as an Int holds" {
   expect mapper.unknown_count() == 511.pow(7) - 256.pow(7)
   expect mapper.next_trial() is some(next) and mapper.verdict_of(next) is none
 }
+
+// The list of regions sets the time and memory of every later call, and the length of the report.
+test "a hundred trials on six dials leave a list of regions that's kept short by merging" {
+  sizes = List.filled(6, 10)
+  var region_count = 0
+  for system in System.all {
+    var mapper = mapper_of(sizes)
+    for _ in 0..100 {
+      setting = mapper.next_trial() else break
+      mapper.record(setting, system.verdict(setting, sizes, 0.6))
+    }
+
+    region_count += mapper.report().unknown.size
+  }
+
+  // There are about 10,900. Merging along only the first three dials would leave 13,000.
+  expect region_count <= 12_000
+}
