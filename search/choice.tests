@@ -50,6 +50,30 @@ test "a trial may leave the centers, to settle more of several regions" {
   expect next_point([left, right]) == [4]
 }
 
+fn region_of(ends: [(Size, Size)]) -> Region {
+  Region { spans: ends.map(((low, high)) => Span { low, high }) }
+}
+
+test "it may leave them along any dial" {
+  dial = each(0..12)
+  whole = blank(List.filled(12, 3)).whole
+  left = whole.with_span(dial, Span { low: 0, high: 2 })
+  right = whole.with_span(dial, Span { low: 3, high: 8 })
+  expect next_point([left, right]) == List.filled_by(12, at => if at == dial { 4 } else { 1 })
+}
+
+test "a large region is found among many small ones" {
+  var unknown = List.filled_by(40, n => region_of([(n, n), (200 - n, 200 - n)]))
+  unknown.insert(each(0, 20, 40), region_of([(50, 100), (0, 50)]))
+  expect next_point(unknown) == [75, 25]
+}
+
+test "a smaller region is picked if a trial there would settle more" {
+  cube = region_of([(0, 8), (0, 8), (1000, 1008)])
+  line = region_of([(100, 100), (100, 100), (0, 400)])
+  expect next_point([cube, line]) == [100, 100, 200]
+}
+
 type Shape = List<Side> where 1 <= it.size <= 3
 type Side = Int where 1 <= it <= 5
 

@@ -1,0 +1,101 @@
+// Compares each proposal with the best one, on grids of many dials.
+import boundary { Dial, Mapper, Verdict }
+import random
+
+// A mapper, beside a plain record of which settings are unknown. A level is its own position, and
+// settings are numbered like an odometer, whose first dial turns fastest.
+type Survey { mapper: Mapper<Int>, sizes: List<Int>, is_unknown: List<Bool> }
+
+fn Survey.new(sizes: [Int]) -> Survey {
+  mapper = Mapper.new(List.filled_by(sizes.size, n => Dial {
+    name: "dial {n}",
+    levels: List.filled_by(sizes[n], level => Int(level)),
+  }))
+
+  var count = 1
+  for size in sizes { count *= size }
+  Survey { mapper, sizes, is_unknown: List.filled(count, true) }
+}
+
+fn Survey.number_of(self, setting: [Int]) -> Int {
+  var number = 0
+  for dial, size in reverse @sizes { number = number * size + setting[dial] }
+  number
+}
+
+fn Survey.record(edit self, setting: [Int], verdict: Verdict) {
+  @mapper.record(setting, verdict)
+
+  // A pass settles each setting that has the tried one at or above it, and a failure the reverse.
+  var tried = List.filled(@is_unknown.size, 0)
+  tried[@number_of(setting)] = 1
+  reached = if verdict is :passed { @totals_from(tried) } else { @totals_up_to(tried) }
+  for number, count in reached {
+    if count > 0 { @is_unknown[number] = false }
+  }
+}
+
+// For each setting, adds up the values of all the settings at or below it.
+fn Survey.totals_up_to(self, take values: List<Int>) -> List<Int> {
+  var stride = 1
+  for size in @sizes {
+    for number in 0..values.size {
+      if number / stride % size > 0 { values[number] += values[number - stride] }
+    }
+
+    stride *= size
+  }
+
+  values
+}
+
+// The same for those at or above it. Reversing the numbers reverses every dial.
+fn Survey.totals_from(self, values: [Int]) -> List<Int> {
+  @totals_up_to(values.reversed()).reversed()
+}
+
+// For each setting, how many a trial of it would settle whichever way it went.
+fn Survey.sure_gains(self) -> List<Int> {
+  ones = @is_unknown.map(is_unknown => Int(is_unknown))
+  (if_passed, if_failed) = (@totals_up_to(ones), @totals_from(ones))
+  List.filled_by(ones.size, number => min(if_passed[number], if_failed[number]))
+}
+
+fn toss(edit coin: random.Rng) -> Verdict {
+  if coin.chance(0.5) { :passed } else { :failed }
+}
+
+const wide_shapes: List<List<Int>> = [
+  [9, 9, 9, 9],
+  [6, 6, 6, 6, 6],
+  [4, 4, 4, 4, 4, 4],
+  [2, 2, 2, 8, 8, 8, 2],
+  [3, 3, 3, 3, 3, 3, 3, 3],
+  [2, 2, 2, 2, 2, 2, 2, 2, 2, 2, 2, 2],
+]
+
+// Each of these brings the average under the limit: sliding along only five dials, sliding for one
+// round, starting from one center, and starting from the smallest regions.
+test "on 4 to 12 dials, the average proposal is sure to settle about three quarters of the most" {
+  set_time_limit(120s)
+  var shares = List<F64>()
+  for sizes in wide_shapes {
+    for seed in 0..8 {
+      var survey = Survey.new(sizes), coin = random.new(u16(seed))
+      for _ in 0..30 {
+        setting = survey.mapper.next_trial() else break
+        gains = survey.sure_gains()
+        most = gains.max() else panic("a grid has settings")
+        shares.push(F64(gains[survey.number_of(setting)]) / F64(most))
+        survey.record(setting, toss(edit coin))
+      }
+
+      expect survey.is_unknown.count(is_unknown => is_unknown) == survey.mapper.unknown_count()
+    }
+  }
+
+  var total = 0.0
+  for share in shares { total += share }
+  expect total / F64(shares.size) >= 0.74
+  expect shares.all(share => share >= 0.25)
+}
