@@ -3,7 +3,9 @@
 ## Open questions about the spec
 - **What is "much of what remains"?** A trial's verdict isn't known when it's picked, so we look
   for one that settles many unknown settings whether it passes or fails. The search needn't find
-  the very best one.
+  the very best one. With 500 or fewer unknown, we take "much" to mean at least half of what the
+  best one is sure to settle. With more there's no such floor, since ruling out a better trial takes
+  time in the square of the number of regions. Is a floor there worth seconds or minutes a proposal?
 - **Which earlier trial is named, if a verdict conflicts with several?** The earliest.
 - **May a caller record a setting that wasn't proposed?** Yes. That is how earlier results are
   brought in, and how a search is resumed.
@@ -17,6 +19,7 @@
    nothing changes.
 5. What's listed as unknown is exactly what my trials leave open, with no setting listed twice.
 6. My trials aren't wasted: each proposal settles much of what remains, whichever way it goes.
+   With 500 or fewer settings unknown, no other is sure to settle more than twice as many.
 
 ## Other rules
 - A verdict that agrees with what's already known is accepted. It's numbered and kept as a trial,

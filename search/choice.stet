@@ -1,12 +1,17 @@
 // Picks the next trial from the unknown regions.
 //
 // It scores the centers of the largest regions, and then moves the best of those along one dial at
-// a time, for as long as its score improves.
+// a time, for as long as its score improves. That can get stuck far from the best point, so when
+// few points are unknown, it also makes sure that no other is more than twice as good.
 import ./grid { Point, Position, Region, Span, times_covered }
 
 // These two only trade the time that a choice takes against how good it is.
 const centers_to_try = 16
 const max_rounds = 4
+
+// Ruling out a much better point takes time in the square of the number of regions. With this many
+// unknown points, that's about a millisecond. README.md promises it for this many.
+const few_points = 500
 
 // How many unknown points a trial would settle, counting its own.
 data Gain { if_passed: Int = 0, if_failed: Int = 0 }
@@ -18,6 +23,16 @@ data Section { span: Span, each: Gain }
 
 // Returns an unknown point, or none if there isn't one.
 pub fn next_point(unknown: [Region]) -> Point? {
+  claim (result is none) == unknown.is_empty()
+  claim if result is some(point) { times_covered(unknown, point) > 0 }
+
+  point = try climb(unknown)
+  if unknown.sum(region => region.size()) > few_points { return point }
+  at_least_half_as_good(point, unknown)
+}
+
+// Finds a point that scores well, by looking at only a few.
+fn climb(unknown: [Region]) -> Point? {
   claim (result is none) == unknown.is_empty()
   claim if result is some(point) { times_covered(unknown, point) > 0 }
 
@@ -42,6 +57,47 @@ pub fn next_point(unknown: [Region]) -> Point? {
   }
 
   point
+}
+
+// Keeps `start`, unless another unknown point is sure to settle more than twice as many.
+fn at_least_half_as_good(take start: Point, unknown: [Region]) -> Point {
+  claim result == old start or times_covered(unknown, result) > 0
+
+  var best = start, to_beat = 2 * sure_gain(best, unknown), pending = copy unknown
+  while pending.pop() is some(region) {
+    invariant best == old start or times_covered(unknown, best) > 0
+    invariant every point: Point {
+      times_covered(pending, point) <= times_covered(unknown, point)
+    }
+
+    // No point in a region settles more by passing than its highest, or by failing than its lowest.
+    if gain_if_passed(region.highest(), unknown) <= to_beat { continue }
+    if gain_if_failed(region.lowest(), unknown) <= to_beat { continue }
+
+    if region.spans.find_where(span => span.low < span.high) is some(dial) {
+      (lower, upper) = region.halves(dial)
+      pending.push(lower)
+      pending.push(upper)
+    } else {
+      best = region.lowest()
+      to_beat = 2 * sure_gain(best, unknown)
+    }
+  }
+
+  best
+}
+
+// How many unknown points a trial would settle, whichever way it went.
+fn sure_gain(point: [Position], unknown: [Region]) -> Int {
+  min(gain_if_passed(point, unknown), gain_if_failed(point, unknown))
+}
+
+fn gain_if_passed(point: [Position], unknown: [Region]) -> Int {
+  unknown.sum(region => region.count_up_to(point))
+}
+
+fn gain_if_failed(point: [Position], unknown: [Region]) -> Int {
+  unknown.sum(region => region.count_from(point))
 }
 
 // The indexes of the regions whose centers are worth scoring.

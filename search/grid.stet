@@ -47,6 +47,20 @@ pub fn Region.size(self) -> Int {
   size
 }
 
+// How many of the region's points are at or below this one.
+pub fn Region.count_up_to(self, point: [Position]) -> Int {
+  var count = 1
+  for dial, span in @spans { count *= span.count_up_to(point[dial]) }
+  count
+}
+
+// How many of the region's points are at or above this one.
+pub fn Region.count_from(self, point: [Position]) -> Int {
+  var count = 1
+  for dial, span in @spans { count *= span.count_from(point[dial]) }
+  count
+}
+
 pub fn Region.lowest(self) -> Point { @spans.map(span => span.low) }
 
 pub fn Region.highest(self) -> Point { @spans.map(span => span.high) }
@@ -111,6 +125,20 @@ pub fn Region.add_outside(take self, hole: Region, edit pieces: List<Region>) {
     inside = Span { low: max(span.low, limit.low), high: min(span.high, limit.high) }
     rest = rest.with_span(dial, inside)
   }
+}
+
+// Cuts the region in two, across a dial on which it has more than one position.
+pub fn Region.halves(self, dial: Size) -> (Region, Region) {
+  require dial < @spans.size, @spans[dial].low < @spans[dial].high
+  claim every point: Point {
+    Int(lies_in(point, result.0)) + Int(lies_in(point, result.1)) == Int(lies_in(point, self))
+  }
+
+  Span { low, high } = @spans[dial]
+  middle = (low + high) / 2
+  lower = @with_span(dial, Span { low, high: middle })
+  upper = @with_span(dial, Span { low: middle + 1, high })
+  (lower, upper)
 }
 
 // This region with one of its spans replaced.

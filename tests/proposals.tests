@@ -65,6 +65,59 @@ fn toss(edit coin: random.Rng) -> Verdict {
   if coin.chance(0.5) { :passed } else { :failed }
 }
 
+test "a proposal doesn't get stuck where it's sure to settle 6, when another would settle 16" {
+  trials: List<(List<Int>, Verdict)> = [
+    ([1, 1, 1, 1, 1, 1], :passed),
+    ([0, 2, 0, 1, 1, 0], :failed),
+    ([2, 1, 2, 2, 2, 2], :failed),
+    ([2, 1, 0, 1, 0, 1], :passed),
+    ([2, 0, 2, 0, 1, 1], :passed),
+    ([1, 0, 1, 2, 2, 1], :failed),
+    ([1, 1, 1, 0, 2, 1], :failed),
+    ([1, 2, 1, 1, 0, 1], :passed),
+    ([1, 0, 1, 2, 1, 1], :failed),
+    ([1, 1, 1, 2, 0, 1], :passed),
+    ([0, 1, 2, 1, 1, 1], :passed),
+    ([2, 0, 0, 1, 2, 1], :passed),
+    ([2, 2, 1, 1, 0, 1], :passed),
+  ]
+
+  var survey = Survey.new([3, 3, 3, 3, 3, 3])
+  for (setting, verdict) in trials { survey.record(setting, verdict) }
+  gains = survey.sure_gains()
+  expect gains.max() == 16
+  expect survey.mapper.next_trial() is some(setting) and gains[survey.number_of(setting)] >= 8
+}
+
+const small_shapes: List<List<Int>> = [
+  [10, 10, 10],
+  [4, 4, 4, 4, 4],
+  [3, 3, 3, 3, 3, 3],
+  [2, 2, 2, 2, 2, 2, 2, 2, 2, 2],
+]
+
+test "with 500 or fewer unknown, a proposal is sure to settle at least half of the most" (
+  seed: u16,
+) {
+  set_time_limit(120s)
+  var coin = random.new(seed)
+  sizes = small_shapes[coin.below(small_shapes.size)]
+  var survey = Survey.new(sizes)
+  while survey.mapper.next_trial() is some(setting) {
+    gains = survey.sure_gains()
+    if survey.mapper.unknown_count() <= 500 {
+      expect gains.all(gain => gain <= 2 * gains[survey.number_of(setting)])
+    }
+
+    // Now and then, some other setting is recorded unasked.
+    other = sizes.map(size => Int(coin.below(size)))
+    is_unasked = coin.chance(0.3) and survey.mapper.verdict_of(other) is none
+    survey.record(if is_unasked { other } else { setting }, toss(edit coin))
+  }
+
+  expect not survey.is_unknown.has(true)
+}
+
 const wide_shapes: List<List<Int>> = [
   [9, 9, 9, 9],
   [6, 6, 6, 6, 6],
