@@ -35,8 +35,9 @@ pub type Mapper<Level: Key + Copy + Owned> { panel: Panel<Level>, known: Knowled
   claim @panel.spans_exactly(@known.whole)
 
 pub fn Mapper.new(declared: [Dial<Level>]) -> Mapper<Level> fails DialError {
+  claim succeeds == dials.are_valid(declared)
   claim if succeeds {
-    result.panel.has_levels_of(declared) and result.known.trials.is_empty()
+    result.panel.is_made_of(declared) and result.known.trials.is_empty()
   }
 
   panel = Panel.new(declared)

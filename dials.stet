@@ -1,5 +1,6 @@
 // The caller's dials, and the translation between their levels and the search's positions.
 import ./search/grid { Point, Position, Region, Span }
+import ./search/products { product }
 
 // The levels go from the easiest to the hardest. Only that order counts, so numbers may descend, as
 // a timeout's would.
@@ -48,12 +49,16 @@ type Scale<Level: Key + Copy + Owned> {
   }
 
 fn Scale.new(dial: Dial<Level>) -> Scale<Level> fails DialError {
-  claim if succeeds { result.levels == dial.levels }
+  claim succeeds == has_valid_levels(dial)
+  claim if succeeds { result.name == dial.name and result.levels == dial.levels }
 
   if dial.levels.is_empty() { fail :no_levels(dial.name) }
 
   var positions = Map<Level, Position>()
   for position, level in dial.levels {
+    invariant every i in 0..position { positions.get(dial.levels[i]) == i }
+    invariant every seen, at in positions { at < position and dial.levels[at] == seen }
+
     if positions.has(level) { fail :repeated_level(dial.name, position) }
     positions[level] = position
   }
@@ -65,13 +70,32 @@ fn Scale.new(dial: Dial<Level>) -> Scale<Level> fails DialError {
 pub type Panel<Level: Key + Copy + Owned> { scales: List<Scale<Level>> }
 
 pub fn Panel.new(dials: [Dial<Level>]) -> Panel<Level> fails DialError {
-  claim if succeeds { result.has_levels_of(dials) }
+  claim succeeds == are_valid(dials)
+  claim if succeeds { result.is_made_of(dials) }
 
   if dials.is_empty() { fail :no_dials }
 
+  spec level_counts = dials.map(dial => Int(dial.levels.size))
   var scales = List<Scale<Level>>(), names = Set<Text>(), setting_count = 1
   for at, dial in dials {
-    invariant scales.size == at and every i in 0..at { scales[i].levels == dials[i].levels }
+    invariant scales.size == at and every i in 0..at {
+      scales[i].name == dials[i].name and scales[i].levels == dials[i].levels
+    }
+
+    invariant every i in 0..at { has_valid_levels(dials[i]) }
+    invariant every name: Text {
+      names.has(name) == any i in 0..at { dials[i].name == name }
+    }
+
+    invariant every i in 0..at {
+      every j in 0..i { dials[i].name != dials[j].name }
+    }
+
+    invariant setting_count == product(level_counts[..at])
+
+    prove if are_valid(dials) { product(level_counts[..at + 1]) <= Int.max_value() } by {
+      products.prefixes_are_smaller(level_counts)
+    }
 
     if names.has(dial.name) { fail :repeated_name(dial.name) }
     names.add(dial.name)
@@ -117,9 +141,26 @@ pub fn Panel.setting_at(self, point: [Position]) -> List<Level> {
   List.filled_by(@scales.size, dial => @scales[dial].levels[point[dial]])
 }
 
-pub spec fn Panel.has_levels_of(self, dials: [Dial<Level>]) -> Bool {
-  @scales.size == dials.size
-    and every at in 0..dials.size { @scales[at].levels == dials[at].levels }
+// Whether a search can be made of these dials.
+pub spec fn are_valid<Level: Key + Copy + Owned>(dials: [Dial<Level>]) -> Bool {
+  dials.size > 0
+    and (every dial in dials { has_valid_levels(dial) })
+    and (every i in 0..dials.size {
+      every j in 0..i { dials[i].name != dials[j].name }
+    })
+    and product(dials.map(dial => Int(dial.levels.size))) < 1 << 63
+}
+
+spec fn has_valid_levels<Level: Key + Copy + Owned>(dial: Dial<Level>) -> Bool {
+  dial.levels.size > 0 and every i in 0..dial.levels.size {
+    every j in 0..i { dial.levels[i] != dial.levels[j] }
+  }
+}
+
+pub spec fn Panel.is_made_of(self, dials: [Dial<Level>]) -> Bool {
+  @scales.size == dials.size and every at in 0..dials.size {
+    @scales[at].name == dials[at].name and @scales[at].levels == dials[at].levels
+  }
 }
 
 pub spec fn Panel.spans_exactly(self, region: Region) -> Bool {
