@@ -65,7 +65,8 @@ pub fn Mapper.record(edit self, setting: [Level], verdict: Verdict)
   spec point_asked = (old @panel).locate(setting)
   spec before = old @known.trials
 
-  // A verdict is rejected exactly when it contradicts an earlier trial, and that trial is named.
+  // A verdict is rejected exactly when it contradicts an earlier trial, and the earliest such
+  // trial is named.
   claim (fails SettingError) == not (old @panel).has_setting(setting)
   claim if (old @panel).has_setting(setting) {
     fails == any trial in before { follows(trial, point_asked) and trial.verdict != verdict }
@@ -75,6 +76,9 @@ pub fn Mapper.record(edit self, setting: [Level], verdict: Verdict)
     @is_recorded(earlier)
       and earlier.verdict != verdict
       and follows(before[earlier.number - 1], point_asked)
+      and every at in 0..earlier.number - 1 {
+        before[at].verdict == verdict or not follows(before[at], point_asked)
+      }
   }
 
   // An accepted trial is added to the others, and a rejected one changes nothing.
@@ -115,6 +119,9 @@ pub fn Mapper.unknown_count(self) -> Int { @known.unknown.sum(region => region.s
 pub fn Mapper.report(self) -> Report<Level> {
   claim @is_edge(result.highest_passing, :passed) and @is_edge(result.lowest_failing, :failed)
 
+  claim result.dial_names == @panel.names()
+  claim every region in result.unknown { @is_on_dials(region) }
+
   // An unknown setting is in one listed region, and a settled one is in none.
   claim every setting: List<Level> {
     if @panel.has_setting(setting) {
@@ -143,6 +150,7 @@ fn Mapper.edge(self, verdict: Verdict) -> List<List<Level>> {
 }
 
 fn Mapper.unknown_regions(self) -> List<Region<Level>> {
+  claim every region in result { @is_on_dials(region) }
   claim every setting: List<Level> {
     if @panel.has_setting(setting) {
       result.count(region => @is_inside(setting, region))
@@ -153,6 +161,7 @@ fn Mapper.unknown_regions(self) -> List<Region<Level>> {
   ordered = @known.unknown_in_order()
   var listed = List<Region<Level>>()
   for at, region in ordered {
+    invariant every each in listed { @is_on_dials(each) }
     invariant every setting: List<Level> {
       listed.count(each => @is_inside(setting, each))
         == grid.times_covered(ordered[..at], @panel.locate(setting))
@@ -166,6 +175,7 @@ fn Mapper.unknown_regions(self) -> List<Region<Level>> {
 
 fn Mapper.in_levels(self, region: grid.Region) -> Region<Level> {
   proved require @panel.has_region(region)
+  claim @is_on_dials(result)
   claim every setting: List<Level> {
     @is_inside(setting, result) == grid.lies_in(@panel.locate(setting), region)
   }
@@ -179,6 +189,9 @@ fn Mapper.in_levels(self, region: grid.Region) -> Region<Level> {
 
 // Every trial that was accepted. Recording them in a new mapper resumes the search.
 pub fn Mapper.trials(self) -> List<Trial<Level>> {
+  claim result.size == @known.trials.size
+  claim every at, trial in result { trial.number == at + 1 and @is_recorded(trial) }
+
   List.filled_by(@known.trials.size, index => @trial_at(index))
 }
 
@@ -209,6 +222,13 @@ spec fn Mapper.is_recorded(self, trial: Trial<Level>) -> Bool {
 spec fn Mapper.is_edge(self, settings: [List<Level>], verdict: Verdict) -> Bool {
   (every setting in settings { @panel.has_setting(setting) })
     and knowledge.is_edge(settings.map(setting => @panel.locate(setting)), verdict, @known.trials)
+}
+
+// Whether both corners are settings of the dials, and they're the right way around.
+spec fn Mapper.is_on_dials(self, region: Region<Level>) -> Bool {
+  @panel.has_setting(region.lowest)
+    and @panel.has_setting(region.highest)
+    and is_no_higher(@panel.locate(region.lowest), @panel.locate(region.highest))
 }
 
 spec fn Mapper.is_inside(self, setting: [Level], region: Region<Level>) -> Bool {

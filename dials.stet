@@ -183,8 +183,9 @@ pub spec fn Panel.has_setting(self, setting: [Level]) -> Bool {
     and every dial in 0..setting.size { @scales[dial].levels.has(setting[dial]) }
 }
 
-// Where each level of a setting was declared. It means nothing unless `has_setting` is true.
+// Where each level of a setting was declared. One that wasn't is put past the end of its dial, so
+// that no claim can mistake it for a real one.
 pub spec fn Panel.locate(self, setting: [Level]) -> [Position] {
   range_list(0, min(setting.size, @scales.size))
-    .map(dial => @scales[dial].levels.find(setting[dial]) else 0)
+    .map(dial => @scales[dial].levels.find(setting[dial]) else @scales[dial].levels.size)
 }
