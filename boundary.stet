@@ -8,6 +8,7 @@ pub module
 import ./dials { Panel }
 import ./report
 import ./search/choice
+import ./search/counting { is_between, points_in }
 import ./search/grid { is_no_higher }
 import ./search/knowledge { Knowledge, follows, is_settled }
 
@@ -113,14 +114,18 @@ pub fn Mapper.verdict_of(self, setting: [Level]) -> Verdict? fails SettingError 
 }
 
 // How many settings are still unknown.
-pub fn Mapper.unknown_count(self) -> Int { @known.unknown.sum(region => region.size()) }
+pub fn Mapper.unknown_count(self) -> Int {
+  claim result == @all_points().count(point => not is_settled(@known.trials, point))
+
+  @known.unknown_count()
+}
 
 // The map so far. It can be asked for at any point in the search.
 pub fn Mapper.report(self) -> Report<Level> {
   claim @is_edge(result.highest_passing, :passed) and @is_edge(result.lowest_failing, :failed)
 
   claim result.dial_names == @panel.names()
-  claim every region in result.unknown { @is_on_dials(region) }
+  claim every region in result.unknown { @is_on_dials(region) and @has_true_size(region) }
 
   // An unknown setting is in one listed region, and a settled one is in none.
   claim every setting: List<Level> {
@@ -150,7 +155,7 @@ fn Mapper.edge(self, verdict: Verdict) -> List<List<Level>> {
 }
 
 fn Mapper.unknown_regions(self) -> List<Region<Level>> {
-  claim every region in result { @is_on_dials(region) }
+  claim every region in result { @is_on_dials(region) and @has_true_size(region) }
   claim every setting: List<Level> {
     if @panel.has_setting(setting) {
       result.count(region => @is_inside(setting, region))
@@ -161,7 +166,7 @@ fn Mapper.unknown_regions(self) -> List<Region<Level>> {
   ordered = @known.unknown_in_order()
   var listed = List<Region<Level>>()
   for at, region in ordered {
-    invariant every each in listed { @is_on_dials(each) }
+    invariant every each in listed { @is_on_dials(each) and @has_true_size(each) }
     invariant every setting: List<Level> {
       listed.count(each => @is_inside(setting, each))
         == grid.times_covered(ordered[..at], @panel.locate(setting))
@@ -175,11 +180,12 @@ fn Mapper.unknown_regions(self) -> List<Region<Level>> {
 
 fn Mapper.in_levels(self, region: grid.Region) -> Region<Level> {
   proved require @panel.has_region(region)
-  claim @is_on_dials(result)
+  claim @is_on_dials(result) and @has_true_size(result)
   claim every setting: List<Level> {
     @is_inside(setting, result) == grid.lies_in(@panel.locate(setting), region)
   }
 
+  proof counting.volume_is_count(@known.whole, region)
   Region {
     lowest: @panel.setting_at(region.lowest()),
     highest: @panel.setting_at(region.highest()),
@@ -229,6 +235,15 @@ spec fn Mapper.is_on_dials(self, region: Region<Level>) -> Bool {
   @panel.has_setting(region.lowest)
     and @panel.has_setting(region.highest)
     and is_no_higher(@panel.locate(region.lowest), @panel.locate(region.highest))
+}
+
+// Every setting of the dials, once each, as the positions of its levels.
+spec fn Mapper.all_points(self) -> [[Int]] { points_in(@known.whole.spans) }
+
+spec fn Mapper.has_true_size(self, region: Region<Level>) -> Bool {
+  region.size == @all_points().count(point => {
+    is_between(@panel.locate(region.lowest), point, @panel.locate(region.highest))
+  })
 }
 
 spec fn Mapper.is_inside(self, setting: [Level], region: Region<Level>) -> Bool {

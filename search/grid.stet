@@ -1,4 +1,5 @@
 // The geometry of the search. Here a level is its position on its dial, counting from 0.
+import ./products { product }
 
 pub type Position = Size
 
@@ -42,8 +43,15 @@ pub fn Region.has(self, point: [Position]) -> Bool {
 
 // The number of points.
 pub fn Region.size(self) -> Int {
+  claim result == volume(self)
+
   var size = 1
-  for span in @spans { size *= span.size() }
+  for dial, span in @spans {
+    invariant size == product(widths(self)[..dial])
+
+    size *= span.size()
+  }
+
   size
 }
 
@@ -156,23 +164,27 @@ pub fn Region.with_span(self, dial: Size, span: Span) -> Region {
 
 // The claims of the whole search are written in these terms.
 
-pub spec fn is_no_higher(a: [Position], b: [Position]) -> Bool {
+pub spec fn is_no_higher(a: [Int], b: [Int]) -> Bool {
   a.size == b.size and every dial in 0..a.size { a[dial] <= b[dial] }
 }
 
-pub spec fn lies_in(point: [Position], region: Region) -> Bool {
+pub spec fn lies_in(point: [Int], region: Region) -> Bool {
   point.size == region.spans.size and every dial in 0..point.size {
     region.spans[dial].low <= point[dial] <= region.spans[dial].high
   }
 }
 
-pub spec fn lies_in_apart_from(dial: Int, point: [Position], region: Region) -> Bool {
+pub spec fn lies_in_apart_from(dial: Int, point: [Int], region: Region) -> Bool {
   point.size == region.spans.size and every other in 0..point.size {
     other == dial or region.spans[other].low <= point[other] <= region.spans[other].high
   }
 }
 
-pub spec fn times_covered(regions: [Region], point: [Position]) -> Int {
+pub spec fn widths(region: Region) -> [Int] { region.spans.map(span => span.high - span.low + 1) }
+
+pub spec fn volume(region: Region) -> Int { product(widths(region)) }
+
+pub spec fn times_covered(regions: [Region], point: [Int]) -> Int {
   regions.count(region => lies_in(point, region))
 }
 

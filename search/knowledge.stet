@@ -2,8 +2,9 @@
 //
 // The unknown settings are kept as regions and never listed one by one, so the cost depends on the
 // number of trials and dials, and not on the size of the grid.
+import ./counting { is_within, points_in }
 import ./grid {
-  Point, Position, Region, Span, is_at_or_below, is_no_higher, lies_in, times_covered,
+  Point, Position, Region, Span, is_at_or_below, is_no_higher, lies_in, times_covered, volume,
 }
 import ./regions
 
@@ -78,6 +79,13 @@ pub fn Knowledge.edge_points(self, verdict: Verdict) -> List<Point> {
   @edge.filter(trial => trial.verdict == verdict).map(trial => trial.point).sorted()
 }
 
+pub fn Knowledge.unknown_count(self) -> Int {
+  claim result == @open_points().size
+
+  proof unknown_adds_up(self)
+  @unknown.sum(region => region.size())
+}
+
 pub fn Knowledge.unknown_in_order(self) -> List<Region> {
   claim is_permutation(result, @unknown)
   claim every point: Point {
@@ -126,16 +134,47 @@ fn region_settled_by(trial: Trial, whole: Region) -> Region {
   Region { spans }
 }
 
+// The points that no trial settles, listed one by one.
+pub spec fn Knowledge.open_points(self) -> [[Int]] {
+  points_in(@whole.spans).filter(point => not is_settled(@trials, point))
+}
+
+pub proof fn unknown_adds_up(known: Knowledge) {
+  claim every region in known.unknown { is_within(region, known.whole) }
+  claim known.unknown.sum(region => volume(region)) == known.open_points().size
+
+  points = points_in(known.whole.spans)
+  counting.regions_are_within(known.whole, known.unknown)
+  counting.volumes_are_count(known.whole, known.unknown)
+  counting.points_are_inside(known.whole.spans)
+  prove every point in points {
+    times_covered(known.unknown, point) == Int(not is_settled(known.trials, point))
+  } by {
+    open_point_is_covered(known, point)
+  }
+}
+
+proof fn open_point_is_covered(known: Knowledge, point: [Int]) {
+  require lies_in(point, known.whole)
+  claim times_covered(known.unknown, point) == Int(not is_settled(known.trials, point))
+
+  prove every dial in 0..point.size { 0 <= point[dial] <= 1 << 56 }
+
+  as_point: Point = range_list(0, point.size).map(dial => Position(point[dial]))
+  prove as_point == point
+  prove times_covered(known.unknown, as_point) == Int(not is_settled(known.trials, as_point))
+}
+
 // Whether a verdict at one point must hold at another, given that turning a dial up never helps.
-pub spec fn carries_over(verdict: Verdict, from: [Position], to: [Position]) -> Bool {
+pub spec fn carries_over(verdict: Verdict, from: [Int], to: [Int]) -> Bool {
   if verdict is :passed { is_no_higher(to, from) } else { is_no_higher(from, to) }
 }
 
-pub spec fn follows(trial: Trial, point: [Position]) -> Bool {
+pub spec fn follows(trial: Trial, point: [Int]) -> Bool {
   carries_over(trial.verdict, trial.point, point)
 }
 
-pub spec fn is_settled(trials: [Trial], point: [Position]) -> Bool {
+pub spec fn is_settled(trials: [Trial], point: [Int]) -> Bool {
   any trial in trials { follows(trial, point) }
 }
 
