@@ -5,6 +5,9 @@
 
 pub module
 
+// A panic would lose a search whose trials were expensive.
+must not panic
+
 import ./dials { Panel }
 import ./report
 import ./search/choice
@@ -56,6 +59,7 @@ pub fn Mapper.next_trial(self) -> List<Level>? {
     every setting: List<Level> { not @is_unknown(setting) }
   }
 
+  proof knowledge.unknown_adds_up(@known)
   @panel.setting_at(try choice.next_point(@known.unknown))
 }
 
@@ -163,6 +167,7 @@ fn Mapper.unknown_regions(self) -> List<Region<Level>> {
     }
   }
 
+  proof knowledge.unknown_adds_up(@known)
   ordered = @known.unknown_in_order()
   var listed = List<Region<Level>>()
   for at, region in ordered {
@@ -179,7 +184,7 @@ fn Mapper.unknown_regions(self) -> List<Region<Level>> {
 }
 
 fn Mapper.in_levels(self, region: grid.Region) -> Region<Level> {
-  proved require @panel.has_region(region)
+  proved require @panel.has_region(region) and grid.is_countable(region)
   claim @is_on_dials(result) and @has_true_size(result)
   claim every setting: List<Level> {
     @is_inside(setting, result) == grid.lies_in(@panel.locate(setting), region)

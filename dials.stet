@@ -68,6 +68,8 @@ fn Scale.new(dial: Dial<Level>) -> Scale<Level> fails DialError {
 
 // A set of dials that has been checked.
 pub type Panel<Level: Key + Copy + Owned> { scales: List<Scale<Level>> }
+  claim @scales.size > 0
+    and product(@scales.map(scale => Int(scale.levels.size))) <= Int.max_value()
 
 pub fn Panel.new(dials: [Dial<Level>]) -> Panel<Level> fails DialError {
   claim succeeds == are_valid(dials)
@@ -105,6 +107,7 @@ pub fn Panel.new(dials: [Dial<Level>]) -> Panel<Level> fails DialError {
     setting_count = setting_count.checked_mul(dial.levels.size) else fail :too_many_settings
   }
 
+  prove scales.map(scale => Int(scale.levels.size)) == level_counts
   Panel { scales }
 }
 
@@ -112,9 +115,11 @@ pub fn Panel.names(self) -> List<Text> { @scales.map(scale => scale.name) }
 
 // The region that holds every setting.
 pub fn Panel.whole(self) -> Region {
-  claim @spans_exactly(result)
+  claim @spans_exactly(result) and grid.is_countable(result)
 
-  Region { spans: @scales.map(scale => Span { low: 0, high: scale.levels.size - 1 }) }
+  whole = Region { spans: @scales.map(scale => Span { low: 0, high: scale.levels.size - 1 }) }
+  prove grid.widths(whole) == @scales.map(scale => Int(scale.levels.size))
+  whole
 }
 
 pub fn Panel.point_of(self, setting: [Level]) -> Point fails SettingError {

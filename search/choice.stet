@@ -3,7 +3,10 @@
 // It scores the centers of the largest regions, and then moves the best of those along one dial at
 // a time, for as long as its score improves. That can get stuck far from the best point, so when
 // few points are unknown, it also makes sure that no other is more than twice as good.
-import ./grid { Point, Position, Region, Span, times_covered }
+part proofs/choice
+
+import ./grid { Point, Position, Region, Span, times_covered, total_volume, volume, widths }
+import ./products { product }
 
 // These two only trade the time that a choice takes against how good it is.
 const centers_to_try = 16
@@ -23,21 +26,25 @@ data Section { span: Span, each: Gain }
 
 // Returns an unknown point, or none if there isn't one.
 pub fn next_point(unknown: [Region]) -> Point? {
+  proved require unknown.is_empty() or is_searchable(unknown, unknown[0].spans.size)
   claim (result is none) == unknown.is_empty()
   claim if result is some(point) { times_covered(unknown, point) > 0 }
 
   point = try climb(unknown)
-  if unknown.sum(region => region.size()) > few_points { return point }
+  if grid.total_size(unknown) > few_points { return point }
   at_least_half_as_good(point, unknown)
 }
 
 // Finds a point that scores well, by looking at only a few.
 fn climb(unknown: [Region]) -> Point? {
+  proved require unknown.is_empty() or is_searchable(unknown, unknown[0].spans.size)
   claim (result is none) == unknown.is_empty()
   claim if result is some(point) { times_covered(unknown, point) > 0 }
 
   centers = largest(unknown).map(at => unknown[at].center())
-  var point = try centers.max_by(center => gain_at(center, unknown).score())
+  prove every center in centers { times_covered(unknown, center) > 0 }
+  scores = centers.map(center => gain_at(center, unknown).score())
+  var point = copy centers[try scores.find_max_by(score => score)]
   for _ in 0..max_rounds {
     invariant times_covered(unknown, point) > 0
 
@@ -61,10 +68,12 @@ fn climb(unknown: [Region]) -> Point? {
 
 // Keeps `start`, unless another unknown point is sure to settle more than twice as many.
 fn at_least_half_as_good(take start: Point, unknown: [Region]) -> Point {
+  proved require is_searchable(unknown, start.size) and total_volume(unknown) <= few_points
   claim result == old start or times_covered(unknown, result) > 0
 
   var best = start, to_beat = 2 * sure_gain(best, unknown), pending = copy unknown
   while pending.pop() is some(region) {
+    invariant grid.all_have_dials(pending, (old start).size)
     invariant best == old start or times_covered(unknown, best) > 0
     invariant every point: Point {
       times_covered(pending, point) <= times_covered(unknown, point)
@@ -89,23 +98,54 @@ fn at_least_half_as_good(take start: Point, unknown: [Region]) -> Point {
 
 // How many unknown points a trial would settle, whichever way it went.
 fn sure_gain(point: [Position], unknown: [Region]) -> Int {
+  proved require is_searchable(unknown, point.size)
+
   min(gain_if_passed(point, unknown), gain_if_failed(point, unknown))
 }
 
 fn gain_if_passed(point: [Position], unknown: [Region]) -> Int {
-  unknown.sum(region => region.count_up_to(point))
+  proved require is_searchable(unknown, point.size)
+  claim 0 <= result <= total_volume(unknown)
+
+  proof grid.parts_are_smaller(unknown)
+  var gain = 0
+  for at, region in unknown {
+    invariant 0 <= gain <= total_volume(unknown[..at])
+
+    prove total_volume(unknown[..at]) + volume(region) == total_volume(unknown[..at + 1])
+
+    gain += region.count_up_to(point)
+  }
+
+  gain
 }
 
 fn gain_if_failed(point: [Position], unknown: [Region]) -> Int {
-  unknown.sum(region => region.count_from(point))
+  proved require is_searchable(unknown, point.size)
+  claim 0 <= result <= total_volume(unknown)
+
+  proof grid.parts_are_smaller(unknown)
+  var gain = 0
+  for at, region in unknown {
+    invariant 0 <= gain <= total_volume(unknown[..at])
+
+    prove total_volume(unknown[..at]) + volume(region) == total_volume(unknown[..at + 1])
+
+    gain += region.count_from(point)
+  }
+
+  gain
 }
 
 // The indexes of the regions whose centers are worth scoring.
 fn largest(regions: [Region]) -> List<Int> {
-  var indexes = List.filled_by(regions.size, at => at)
-  indexes.sort_by_int(at => -regions[at].size())
-  indexes.truncate(centers_to_try)
-  indexes
+  proved require total_volume(regions) <= Int.max_value()
+  claim result.is_empty() == regions.is_empty() and every at in result { 0 <= at < regions.size }
+
+  proof grid.parts_are_smaller(regions)
+  var ranked = List.filled_by(regions.size, at => (-regions[at].size(), at))
+  ranked.sort_by_int(((rank, _)) => rank)
+  ranked.first_items(centers_to_try).map(((_, at)) => at)
 }
 
 // The number of points that a trial can be expected to settle, if the edge is as likely to be near
@@ -117,15 +157,33 @@ fn Gain.score(self) -> F64 {
 }
 
 fn gain_at(point: [Position], unknown: [Region]) -> Gain {
+  proved require is_searchable(unknown, point.size)
+
   gain_along(sections_along(0, point, unknown), point[0])
 }
 
 // Works out the other dials' part in the gain once, for all the positions on this one.
 fn sections_along(dial: Size, point: [Position], unknown: [Region]) -> List<Section> {
+  proved require is_searchable(unknown, point.size) and dial < point.size
+  claim are_summable(result)
+
+  proof grid.parts_are_smaller(unknown)
   var sections = List<Section>()
-  for region in unknown {
+  for at, region in unknown {
+    invariant every section in sections {
+      section.each.if_passed >= 0 and section.each.if_failed >= 0
+    }
+
+    invariant sections.sum(section => most_added(section)) <= total_volume(unknown[..at])
+
     var each = Gain { if_passed: 1, if_failed: 1 }
     for other, span in region.spans {
+      invariant fits_so_far(each.if_passed, region, dial, other)
+      invariant fits_so_far(each.if_failed, region, dial, other)
+
+      proof next_factor_fits(each.if_passed, span.count_up_to(point[other]), region, dial, other)
+      proof next_factor_fits(each.if_failed, span.count_from(point[other]), region, dial, other)
+
       if other == dial { continue }
       each.if_passed *= span.count_up_to(point[other])
       each.if_failed *= span.count_from(point[other])
@@ -139,8 +197,15 @@ fn sections_along(dial: Size, point: [Position], unknown: [Region]) -> List<Sect
 }
 
 fn gain_along(sections: [Section], position: Position) -> Gain {
+  proved require are_summable(sections)
+
   var gain = Gain {}
-  for section in sections {
+  for at, section in sections {
+    invariant 0 <= gain.if_passed <= sections[..at].sum(earlier => most_added(earlier))
+    invariant 0 <= gain.if_failed <= sections[..at].sum(earlier => most_added(earlier))
+
+    proof section_fits(sections, at, position)
+
     gain.if_passed += section.each.if_passed * section.span.count_up_to(position)
     gain.if_failed += section.each.if_failed * section.span.count_from(position)
   }
@@ -150,6 +215,8 @@ fn gain_along(sections: [Section], position: Position) -> Gain {
 
 // Looks for a higher score on both sides of `start`, in steps that halve.
 fn best_position(sections: [Section], start: Position) -> Position {
+  proved require are_summable(sections)
+
   var reach = Span { low: start, high: start }
   for section in sections { reach = reach.joined(section.span) }
 
@@ -164,4 +231,11 @@ fn best_position(sections: [Section], start: Position) -> Position {
   }
 
   best
+}
+
+// Whether the regions are on the same dials, and have few enough points that no count overflows.
+spec fn is_searchable(unknown: [Region], dial_count: Int) -> Bool {
+  dial_count > 0
+    and grid.all_have_dials(unknown, dial_count)
+    and total_volume(unknown) <= Int.max_value()
 }

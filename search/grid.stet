@@ -43,11 +43,14 @@ pub fn Region.has(self, point: [Position]) -> Bool {
 
 // The number of points.
 pub fn Region.size(self) -> Int {
+  proved require is_countable(self)
   claim result == volume(self)
 
   var size = 1
   for dial, span in @spans {
     invariant size == product(widths(self)[..dial])
+
+    proof count_still_fits(self, dial, size, span.size())
 
     size *= span.size()
   }
@@ -55,17 +58,46 @@ pub fn Region.size(self) -> Int {
   size
 }
 
+// The number of points in some regions that don't overlap.
+pub fn total_size(regions: [Region]) -> Int {
+  proved require total_volume(regions) <= Int.max_value()
+  claim result == total_volume(regions)
+
+  proof parts_are_smaller(regions)
+  regions.sum(region => region.size())
+}
+
 // How many of the region's points are at or below this one.
 pub fn Region.count_up_to(self, point: [Position]) -> Int {
+  proved require point.size == @spans.size and is_countable(self)
+  claim 0 <= result <= volume(self)
+
   var count = 1
-  for dial, span in @spans { count *= span.count_up_to(point[dial]) }
+  for dial, span in @spans {
+    invariant 0 <= count <= product(widths(self)[..dial])
+
+    proof count_still_fits(self, dial, count, span.count_up_to(point[dial]))
+
+    count *= span.count_up_to(point[dial])
+  }
+
   count
 }
 
 // How many of the region's points are at or above this one.
 pub fn Region.count_from(self, point: [Position]) -> Int {
+  proved require point.size == @spans.size and is_countable(self)
+  claim 0 <= result <= volume(self)
+
   var count = 1
-  for dial, span in @spans { count *= span.count_from(point[dial]) }
+  for dial, span in @spans {
+    invariant 0 <= count <= product(widths(self)[..dial])
+
+    proof count_still_fits(self, dial, count, span.count_from(point[dial]))
+
+    count *= span.count_from(point[dial])
+  }
+
   count
 }
 
@@ -182,7 +214,17 @@ pub spec fn lies_in_apart_from(dial: Int, point: [Int], region: Region) -> Bool 
 
 pub spec fn widths(region: Region) -> [Int] { region.spans.map(span => span.high - span.low + 1) }
 
-pub spec fn volume(region: Region) -> Int { product(widths(region)) }
+pub spec fn volume(region: Region) -> Int {
+  claim result >= 1
+
+  proof products.prefixes_are_smaller(widths(region))
+
+  product(widths(region))
+}
+
+pub spec fn is_countable(region: Region) -> Bool { volume(region) <= Int.max_value() }
+
+pub spec fn total_volume(regions: [Region]) -> Int { regions.sum(region => volume(region)) }
 
 pub spec fn times_covered(regions: [Region], point: [Int]) -> Int {
   regions.count(region => lies_in(point, region))
@@ -190,4 +232,20 @@ pub spec fn times_covered(regions: [Region], point: [Int]) -> Int {
 
 pub spec fn all_have_dials(regions: [Region], count: Int) -> Bool {
   every region in regions { region.spans.size == count }
+}
+
+// Some of a region's points are counted a dial at a time. The count never exceeds the region's
+// size.
+pub proof fn count_still_fits(region: Region, dial: Int, count: Int, factor: Int) {
+  require 0 <= dial < region.spans.size
+  require 0 <= count <= product(widths(region)[..dial]), 0 <= factor <= widths(region)[dial]
+  claim 0 <= count * factor <= product(widths(region)[..dial + 1]) <= volume(region)
+
+  products.prefixes_are_smaller(widths(region))
+  product_grows(count, factor, product(widths(region)[..dial]), widths(region)[dial])
+}
+
+pub proof fn parts_are_smaller(regions: [Region]) {
+  claim every region in regions { volume(region) <= total_volume(regions) }
+  claim every size in 0..=regions.size { total_volume(regions[..size]) <= total_volume(regions) }
 }

@@ -4,7 +4,7 @@
 // number of trials and dials, and not on the size of the grid.
 import ./counting { is_within, points_in }
 import ./grid {
-  Point, Position, Region, Span, is_at_or_below, is_no_higher, lies_in, times_covered, volume,
+  Point, Position, Region, Span, is_at_or_below, is_no_higher, lies_in, times_covered,
 }
 import ./regions
 
@@ -23,6 +23,7 @@ pub type Knowledge {
   // The highest passing trials and the lowest failing ones, in the order they were recorded.
   pub readonly edge: List<Trial>,
 }
+  claim @whole.spans.size > 0 and grid.is_countable(@whole)
   claim every trial in @trials { lies_in(trial.point, @whole) }
   claim grid.all_have_dials(@unknown, @whole.spans.size)
 
@@ -57,6 +58,7 @@ pub fn Trial.settles(self, point: [Position]) -> Bool {
 }
 
 pub fn Knowledge.new(whole: Region) -> Knowledge {
+  proved require whole.spans.size > 0 and grid.is_countable(whole)
   claim result.whole == whole and result.trials.is_empty()
 
   Knowledge { whole, trials: [], unknown: [whole], edge: [] }
@@ -83,7 +85,7 @@ pub fn Knowledge.unknown_count(self) -> Int {
   claim result == @open_points().size
 
   proof unknown_adds_up(self)
-  @unknown.sum(region => region.size())
+  grid.total_size(@unknown)
 }
 
 pub fn Knowledge.unknown_in_order(self) -> List<Region> {
@@ -141,17 +143,27 @@ pub spec fn Knowledge.open_points(self) -> [[Int]] {
 
 pub proof fn unknown_adds_up(known: Knowledge) {
   claim every region in known.unknown { is_within(region, known.whole) }
-  claim known.unknown.sum(region => volume(region)) == known.open_points().size
+  claim grid.total_volume(known.unknown) == known.open_points().size <= Int.max_value()
+  claim every region in known.unknown { grid.is_countable(region) }
 
   points = points_in(known.whole.spans)
   counting.regions_are_within(known.whole, known.unknown)
   counting.volumes_are_count(known.whole, known.unknown)
+  counting.volume_is_count(known.whole, known.whole)
+  grid.parts_are_smaller(known.unknown)
   counting.points_are_inside(known.whole.spans)
+  prove points.size == grid.volume(known.whole) by {
+    prove every point in points { lies_in(point, known.whole) }
+    count_range(points, point => not lies_in(point, known.whole))
+  }
+
   prove every point in points {
     times_covered(known.unknown, point) == Int(not is_settled(known.trials, point))
   } by {
     open_point_is_covered(known, point)
   }
+
+  prove grid.total_volume(known.unknown) == known.open_points().size
 }
 
 proof fn open_point_is_covered(known: Knowledge, point: [Int]) {

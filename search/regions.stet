@@ -17,6 +17,7 @@ pub fn without(take regions: List<Region>, hole: Region) -> List<Region> {
         == if lies_in(point, hole) { 0 } else { times_covered((old regions)[..at], point) }
     }
 
+    prove region.spans.size == hole.spans.size
     if region.meets(hole) { region.add_outside(hole, edit pieces) } else { untouched.push(region) }
   }
 
@@ -33,6 +34,8 @@ pub fn without(take regions: List<Region>, hole: Region) -> List<Region> {
 }
 
 fn merged_along(dial: Size, take regions: List<Region>) -> List<Region> {
+  proved require every region in regions { dial < region.spans.size }
+  proved require every a in regions { all_have_dials(regions, a.spans.size) }
   claim every count: Size {
     if all_have_dials(old regions, count) { all_have_dials(result, count) }
   }
@@ -44,7 +47,9 @@ fn merged_along(dial: Size, take regions: List<Region>) -> List<Region> {
   regions.sort_with((a, b) => lines_up_before(a, b, dial))
   spec sorted = regions
   var merged = List<Region>()
+  prove every a in sorted { dial < a.spans.size and all_have_dials(sorted, a.spans.size) }
   for at, region in take regions {
+    invariant every each in merged { each.spans.size == sorted[0].spans.size }
     invariant every point: Point {
       times_covered(merged, point) == times_covered(sorted[..at], point)
     }
@@ -61,6 +66,7 @@ fn merged_along(dial: Size, take regions: List<Region>) -> List<Region> {
 
 // Makes one region of two that differ only on this dial, if `next` begins just after `first` ends.
 fn join(first: Region, next: Region, dial: Size) -> Region? {
+  proved require dial < first.spans.size and next.spans.size == first.spans.size
   claim if result is some(both) { both.spans.size == first.spans.size }
   claim if result is some(both) {
     every point: Point {
@@ -73,13 +79,16 @@ fn join(first: Region, next: Region, dial: Size) -> Region? {
   first.with_span(dial, first.spans[dial].joined(next.spans[dial]))
 }
 
-// An order that puts regions next to each other if they differ only on this dial.
+// An order that puts regions next to each other if they differ only on this dial. It's defined
+// for any two regions, since a proof can't tell which ones a sort will compare.
 fn lines_up_before(a: Region, b: Region, dial: Size) -> Bool {
+  if a.spans.size != b.spans.size { return a.spans.size < b.spans.size }
+
   for other, span in a.spans {
     if other != dial and span != b.spans[other] { return ends(span) < ends(b.spans[other]) }
   }
 
-  a.spans[dial].low < b.spans[dial].low
+  dial < a.spans.size and a.spans[dial].low < b.spans[dial].low
 }
 
 fn ends(span: Span) -> (Int, Int) { (span.low, span.high) }

@@ -1,0 +1,44 @@
+// Why none of the counts in choice.stet can overflow.
+part of choice
+
+// The most that a section can add to either side of a gain.
+spec fn most_added(section: Section) -> Int {
+  max(section.each.if_passed, section.each.if_failed) * (section.span.high - section.span.low + 1)
+}
+
+spec fn are_summable(sections: [Section]) -> Bool {
+  (every section in sections { section.each.if_passed >= 0 and section.each.if_failed >= 0 })
+    and sections.sum(section => most_added(section)) <= Int.max_value()
+}
+
+// Whether a count over the first few dials, skipping one, leaves room for that one's whole span.
+spec fn fits_so_far(count: Int, region: Region, skipped: Int, done: Int) -> Bool {
+  0 <= skipped < region.spans.size
+    and 0 <= done <= region.spans.size
+    and count >= 0
+    and (if skipped < done { count * widths(region)[skipped] } else { count })
+      <= product(widths(region)[..done])
+}
+
+proof fn next_factor_fits(count: Int, factor: Int, region: Region, skipped: Int, dial: Int) {
+  require fits_so_far(count, region, skipped, dial), dial < region.spans.size
+  require 0 <= factor <= widths(region)[dial]
+  claim fits_so_far(if dial == skipped { count } else { count * factor }, region, skipped, dial + 1)
+  claim 0 <= count * factor <= volume(region)
+
+  width = widths(region)[skipped]
+  grid.count_still_fits(region, dial, count, factor)
+  grid.count_still_fits(region, dial, count, widths(region)[dial])
+  if skipped < dial { grid.count_still_fits(region, dial, count * width, factor) }
+}
+
+proof fn section_fits(sections: [Section], at: Int, position: Position) {
+  require are_summable(sections), 0 <= at < sections.size
+
+  spec section = sections[at]
+  claim 0 <= section.each.if_passed * section.span.count_up_to(position) <= most_added(section)
+  claim 0 <= section.each.if_failed * section.span.count_from(position) <= most_added(section)
+  claim sections[..at + 1].sum(each => most_added(each)) <= Int.max_value()
+
+  prove every each in sections { most_added(each) >= 0 }
+}
