@@ -5,8 +5,9 @@
 
 pub module
 
-// A panic would lose a search whose trials were expensive.
+// A panic or a hang would lose a search whose trials were expensive.
 must not panic
+must terminate
 
 import ./dials { Panel }
 import ./report

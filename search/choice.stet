@@ -73,6 +73,7 @@ fn at_least_half_as_good(take start: Point, unknown: [Region]) -> Point {
 
   var best = start, to_beat = 2 * sure_gain(best, unknown), pending = copy unknown
   while pending.pop() is some(region) {
+    decreases pending.sum(each => 2 * volume(each) - 1)
     invariant grid.all_have_dials(pending, (old start).size)
     invariant best == old start or times_covered(unknown, best) > 0
     invariant every point: Point {

@@ -170,6 +170,7 @@ pub fn Region.add_outside(take self, hole: Region, edit pieces: List<Region>) {
 // Cuts the region in two, across a dial on which it has more than one position.
 pub fn Region.halves(self, dial: Size) -> (Region, Region) {
   require dial < @spans.size, @spans[dial].low < @spans[dial].high
+  claim volume(result.0) + volume(result.1) == volume(self)
   claim every point: Point {
     Int(lies_in(point, result.0)) + Int(lies_in(point, result.1)) == Int(lies_in(point, self))
   }
@@ -178,6 +179,7 @@ pub fn Region.halves(self, dial: Size) -> (Region, Region) {
   middle = (low + high) / 2
   lower = @with_span(dial, Span { low, high: middle })
   upper = @with_span(dial, Span { low: middle + 1, high })
+  proof products.splits_at(dial, widths(self), widths(lower), widths(upper))
   (lower, upper)
 }
 

@@ -25,3 +25,18 @@ pub proof fn is_one(factors: [Int]) {
   require every factor in factors { factor == 1 }
   claim product(factors) == 1
 }
+
+// If one factor is split in two, so is the product.
+pub proof fn splits_at(at: Int, whole: [Int], a: [Int], b: [Int]) {
+  require 0 <= at < whole.size, a.size == whole.size, b.size == whole.size
+  require a[at] + b[at] == whole[at]
+  require every i in 0..whole.size { i == at or (a[i] == whole[i] and b[i] == whole[i]) }
+  claim product(a) + product(b) == product(whole)
+
+  last = whole.size - 1
+  if at < last {
+    splits_at(at, whole[..last], a[..last], b[..last])
+  } else {
+    prove a[..last] == whole[..last] and b[..last] == whole[..last]
+  }
+}
