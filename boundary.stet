@@ -60,8 +60,18 @@ pub fn Mapper.next_trial(self) -> List<Level>? {
     every setting: List<Level> { not @is_unknown(setting) }
   }
 
+  // When few settings are left, none is sure to settle more than twice as many as the proposal.
+  claim if result is some(setting) and @known.open_points().size <= 500 {
+    every other: List<Level> {
+      if @is_unknown(other) { @sure_to_settle(other) <= 2 * @sure_to_settle(setting) }
+    }
+  }
+
   proof knowledge.unknown_adds_up(@known)
-  @panel.setting_at(try choice.next_point(@known.unknown))
+  point = try choice.next_point(@known.unknown)
+  proposal = @panel.setting_at(point)
+  proof half_as_good_in_settings(self, proposal)
+  proposal
 }
 
 // Records the verdict of any setting, whether or not it was proposed. A call that fails changes
@@ -220,6 +230,15 @@ spec fn Mapper.is_unknown(self, setting: [Level]) -> Bool {
   @panel.has_setting(setting) and not is_settled(@known.trials, @panel.locate(setting))
 }
 
+// How many unknown settings a trial would settle, with whichever verdict settles fewer.
+spec fn Mapper.sure_to_settle(self, setting: [Level]) -> Int {
+  tried = @panel.locate(setting)
+  min(
+    @known.open_points().count(point => knowledge.carries_over(:passed, tried, point)),
+    @known.open_points().count(point => knowledge.carries_over(:failed, tried, point)),
+  )
+}
+
 // Whether the trial with this number really had this setting and verdict.
 spec fn Mapper.is_recorded(self, trial: Trial<Level>) -> Bool {
   1 <= trial.number <= @known.trials.size
@@ -255,4 +274,33 @@ spec fn Mapper.has_true_size(self, region: Region<Level>) -> Bool {
 spec fn Mapper.is_inside(self, setting: [Level], region: Region<Level>) -> Bool {
   is_no_higher(@panel.locate(region.lowest), @panel.locate(setting))
     and is_no_higher(@panel.locate(setting), @panel.locate(region.highest))
+}
+
+// The search compares points by their regions. This says the same of settings, counted one by one.
+proof fn half_as_good_in_settings<Level: Key + Copy + Owned>(
+  mapper: Mapper<Level>,
+  proposal: List<Level>,
+) {
+  require mapper.panel.has_setting(proposal)
+  claim every other: List<Level> {
+    if mapper.is_unknown(other)
+        and choice.is_half_as_good(mapper.panel.locate(proposal), mapper.known.unknown) {
+      mapper.sure_to_settle(other) <= 2 * mapper.sure_to_settle(proposal)
+    }
+  } by {
+    sure_gains_agree(mapper, other)
+    sure_gains_agree(mapper, proposal)
+    point: grid.Point = mapper.panel.locate(other)
+    prove grid.lies_in(point, mapper.known.whole)
+    prove grid.times_covered(mapper.known.unknown, point) > 0
+  }
+}
+
+proof fn sure_gains_agree<Level: Key + Copy + Owned>(mapper: Mapper<Level>, setting: List<Level>) {
+  require mapper.panel.has_setting(setting)
+  claim mapper.sure_to_settle(setting)
+    == choice.least_reach(mapper.known.unknown, mapper.panel.locate(setting))
+
+  knowledge.reach_adds_up(mapper.known, :below, mapper.panel.locate(setting))
+  knowledge.reach_adds_up(mapper.known, :above, mapper.panel.locate(setting))
 }

@@ -29,6 +29,9 @@ pub fn next_point(unknown: [Region]) -> Point? {
   proved require unknown.is_empty() or is_searchable(unknown, unknown[0].spans.size)
   claim (result is none) == unknown.is_empty()
   claim if result is some(point) { times_covered(unknown, point) > 0 }
+  claim if result is some(point) and total_volume(unknown) <= few_points {
+    is_half_as_good(point, unknown)
+  }
 
   point = try climb(unknown)
   if grid.total_size(unknown) > few_points { return point }
@@ -70,6 +73,7 @@ fn climb(unknown: [Region]) -> Point? {
 fn at_least_half_as_good(take start: Point, unknown: [Region]) -> Point {
   proved require is_searchable(unknown, start.size) and total_volume(unknown) <= few_points
   claim result == old start or times_covered(unknown, result) > 0
+  claim is_half_as_good(result, unknown)
 
   var best = start, to_beat = 2 * sure_gain(best, unknown), pending = copy unknown
   while pending.pop() is some(region) {
@@ -79,6 +83,15 @@ fn at_least_half_as_good(take start: Point, unknown: [Region]) -> Point {
     invariant every point: Point {
       times_covered(pending, point) <= times_covered(unknown, point)
     }
+
+    invariant to_beat == 2 * least_reach(unknown, best)
+    invariant every point: Point {
+      if times_covered(unknown, point) > 0 and times_covered(pending, point) == 0 {
+        least_reach(unknown, point) <= to_beat
+      }
+    }
+
+    proof corners_reach_furthest(unknown, region)
 
     // No point in a region settles more by passing than its highest, or by failing than its lowest.
     if gain_if_passed(region.highest(), unknown) <= to_beat { continue }
@@ -90,6 +103,11 @@ fn at_least_half_as_good(take start: Point, unknown: [Region]) -> Point {
       pending.push(upper)
     } else {
       best = region.lowest()
+      prove every point: Point {
+        if grid.lies_in(point, region) { point == best }
+      }
+
+      prove region.highest() == best
       to_beat = 2 * sure_gain(best, unknown)
     }
   }
@@ -106,12 +124,13 @@ fn sure_gain(point: [Position], unknown: [Region]) -> Int {
 
 fn gain_if_passed(point: [Position], unknown: [Region]) -> Int {
   proved require is_searchable(unknown, point.size)
-  claim 0 <= result <= total_volume(unknown)
+  claim result == grid.reach(unknown, :below, point) and 0 <= result <= total_volume(unknown)
 
   proof grid.parts_are_smaller(unknown)
   var gain = 0
   for at, region in unknown {
-    invariant 0 <= gain <= total_volume(unknown[..at])
+    invariant gain == grid.reach(unknown[..at], :below, point)
+      and 0 <= gain <= total_volume(unknown[..at])
 
     prove total_volume(unknown[..at]) + volume(region) == total_volume(unknown[..at + 1])
 
@@ -123,12 +142,13 @@ fn gain_if_passed(point: [Position], unknown: [Region]) -> Int {
 
 fn gain_if_failed(point: [Position], unknown: [Region]) -> Int {
   proved require is_searchable(unknown, point.size)
-  claim 0 <= result <= total_volume(unknown)
+  claim result == grid.reach(unknown, :above, point) and 0 <= result <= total_volume(unknown)
 
   proof grid.parts_are_smaller(unknown)
   var gain = 0
   for at, region in unknown {
-    invariant 0 <= gain <= total_volume(unknown[..at])
+    invariant gain == grid.reach(unknown[..at], :above, point)
+      and 0 <= gain <= total_volume(unknown[..at])
 
     prove total_volume(unknown[..at]) + volume(region) == total_volume(unknown[..at + 1])
 
@@ -239,4 +259,17 @@ spec fn is_searchable(unknown: [Region], dial_count: Int) -> Bool {
   dial_count > 0
     and grid.all_have_dials(unknown, dial_count)
     and total_volume(unknown) <= Int.max_value()
+}
+
+// How many unknown points are settled by whichever verdict settles fewer.
+pub spec fn least_reach(unknown: [Region], point: [Int]) -> Int {
+  min(grid.reach(unknown, :below, point), grid.reach(unknown, :above, point))
+}
+
+pub spec fn is_half_as_good(point: [Int], unknown: [Region]) -> Bool {
+  every other: Point {
+    if times_covered(unknown, other) > 0 {
+      least_reach(unknown, other) <= 2 * least_reach(unknown, point)
+    }
+  }
 }

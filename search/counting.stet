@@ -1,6 +1,8 @@
 // Shows that the sizes of regions, which are products, agree with a count of their points one by
 // one. None of this is ever run.
-import ./grid { Point, Position, Region, Span, is_no_higher, lies_in, times_covered, volume }
+import ./grid {
+  Point, Region, Side, Span, is_no_higher, is_on, lies_in, times_covered, volume, volume_on,
+}
 import ./products { product }
 
 // Every point of a grid, once each.
@@ -165,4 +167,44 @@ pub proof fn regions_are_within(whole: Region, regions: [Region]) {
     prove times_covered(regions, region.lowest()) > 0
     prove times_covered(regions, region.highest()) > 0
   }
+}
+
+// The same, counting only the points on one side of a given one.
+pub proof fn reach_is_count(whole: Region, regions: [Region], side: Side, from: Point) {
+  require from.size == whole.spans.size, every region in regions { is_within(region, whole) }
+  claim grid.reach(regions, side, from) == points_in(whole.spans).sum(point => {
+    if is_on(side, from, point) { times_covered(regions, point) } else { 0 }
+  })
+
+  points = points_in(whole.spans)
+  prove every region in regions {
+    volume_on(side, from, region)
+      == points.sum(point => Int(is_on(side, from, point) and lies_in(point, region)))
+  } by {
+    side_is_count(whole, region, side, from)
+  }
+
+  sum_by_rows_or_columns(
+    regions,
+    points,
+    (region, point) => Int(is_on(side, from, point) and lies_in(point, region)),
+    region => volume_on(side, from, region),
+    point => if is_on(side, from, point) { times_covered(regions, point) } else { 0 },
+  )
+}
+
+proof fn side_is_count(whole: Region, region: Region, side: Side, from: Point) {
+  require from.size == whole.spans.size, is_within(region, whole)
+  claim volume_on(side, from, region)
+    == points_in(whole.spans).count(point => is_on(side, from, point) and lies_in(point, region))
+
+  (spans, dials) = (region.spans, range_list(0, from.size))
+  low = dials.map(d => if side is :above { max(spans[d].low, from[d]) } else { spans[d].low })
+  high = dials.map(d => if side is :below { min(spans[d].high, from[d]) } else { spans[d].high })
+  count_between(whole.spans, low, high, grid.widths_on(side, from, region))
+  count_same(
+    points_in(whole.spans),
+    point => is_on(side, from, point) and lies_in(point, region),
+    point => is_between(low, point, high),
+  )
 }

@@ -70,7 +70,7 @@ pub fn total_size(regions: [Region]) -> Int {
 // How many of the region's points are at or below this one.
 pub fn Region.count_up_to(self, point: [Position]) -> Int {
   proved require point.size == @spans.size and is_countable(self)
-  claim 0 <= result <= volume(self)
+  claim result == volume_on(:below, point, self) and 0 <= result <= volume(self)
 
   var count = 1
   for dial, span in @spans {
@@ -81,13 +81,14 @@ pub fn Region.count_up_to(self, point: [Position]) -> Int {
     count *= span.count_up_to(point[dial])
   }
 
+  prove widths_on(:below, point, self)[..@spans.size] == widths_on(:below, point, self)
   count
 }
 
 // How many of the region's points are at or above this one.
 pub fn Region.count_from(self, point: [Position]) -> Int {
   proved require point.size == @spans.size and is_countable(self)
-  claim 0 <= result <= volume(self)
+  claim result == volume_on(:above, point, self) and 0 <= result <= volume(self)
 
   var count = 1
   for dial, span in @spans {
@@ -98,6 +99,7 @@ pub fn Region.count_from(self, point: [Position]) -> Int {
     count *= span.count_from(point[dial])
   }
 
+  prove widths_on(:above, point, self)[..@spans.size] == widths_on(:above, point, self)
   count
 }
 
@@ -227,6 +229,32 @@ pub spec fn volume(region: Region) -> Int {
 pub spec fn is_countable(region: Region) -> Bool { volume(region) <= Int.max_value() }
 
 pub spec fn total_volume(regions: [Region]) -> Int { regions.sum(region => volume(region)) }
+
+pub type Side = below | above
+
+// Whether a point is at or below `from`, or at or above it.
+pub spec fn is_on(side: Side, from: [Int], point: [Int]) -> Bool {
+  if side is :below { is_no_higher(point, from) } else { is_no_higher(from, point) }
+}
+
+pub spec fn widths_on(side: Side, from: [Int], region: Region) -> [Int] {
+  range_list(0, min(from.size, region.spans.size)).map(dial => {
+    span = region.spans[dial]
+    low = if side is :above { max(span.low, from[dial]) } else { span.low }
+    high = if side is :below { min(span.high, from[dial]) } else { span.high }
+    max(high - low + 1, 0)
+  })
+}
+
+// How many of a region's points are on this side of `from`.
+pub spec fn volume_on(side: Side, from: [Int], region: Region) -> Int {
+  product(widths_on(side, from, region))
+}
+
+// The same, for several regions.
+pub spec fn reach(regions: [Region], side: Side, from: [Int]) -> Int {
+  regions.sum(region => volume_on(side, from, region))
+}
 
 pub spec fn times_covered(regions: [Region], point: [Int]) -> Int {
   regions.count(region => lies_in(point, region))

@@ -166,6 +166,26 @@ pub proof fn unknown_adds_up(known: Knowledge) {
   prove grid.total_volume(known.unknown) == known.open_points().size
 }
 
+// What a verdict would settle can be counted in the regions, or point by point.
+pub proof fn reach_adds_up(known: Knowledge, side: grid.Side, from: Point) {
+  require from.size == known.whole.spans.size
+  claim grid.reach(known.unknown, side, from)
+    == known.open_points().count(point => grid.is_on(side, from, point))
+
+  points = points_in(known.whole.spans)
+  unknown_adds_up(known)
+  counting.reach_is_count(known.whole, known.unknown, side, from)
+  counting.points_are_inside(known.whole.spans)
+  prove every point in points {
+    times_covered(known.unknown, point) == Int(not is_settled(known.trials, point))
+  } by {
+    open_point_is_covered(known, point)
+  }
+
+  prove grid.reach(known.unknown, side, from)
+    == points.count(point => not is_settled(known.trials, point) and grid.is_on(side, from, point))
+}
+
 proof fn open_point_is_covered(known: Knowledge, point: [Int]) {
   require lies_in(point, known.whole)
   claim times_covered(known.unknown, point) == Int(not is_settled(known.trials, point))

@@ -1,4 +1,4 @@
-// Why none of the counts in choice.stet can overflow.
+// Why none of the counts in choice.stet can overflow, and why it may pass over a whole region.
 part of choice
 
 // The most that a section can add to either side of a gain.
@@ -41,4 +41,31 @@ proof fn section_fits(sections: [Section], at: Int, position: Position) {
   claim sections[..at + 1].sum(each => most_added(each)) <= Int.max_value()
 
   prove every each in sections { most_added(each) >= 0 }
+}
+
+proof fn corners_reach_furthest(unknown: [Region], region: Region) {
+  claim every point: Point {
+    if grid.lies_in(point, region) {
+      grid.reach(unknown, :below, point) <= grid.reach(unknown, :below, region.highest())
+        and grid.reach(unknown, :above, point) <= grid.reach(unknown, :above, region.lowest())
+    }
+  } by {
+    reach_grows(unknown, :below, region.highest(), point)
+    reach_grows(unknown, :above, region.lowest(), point)
+  }
+}
+
+// A point reaches at least as much as any that it reaches.
+proof fn reach_grows(unknown: [Region], side: grid.Side, from: [Int], point: [Int]) {
+  require grid.is_on(side, from, point)
+  claim grid.reach(unknown, side, point) <= grid.reach(unknown, side, from)
+
+  prove every region in unknown {
+    grid.volume_on(side, point, region) <= grid.volume_on(side, from, region)
+  } by {
+    products.grows_with_factors(
+      grid.widths_on(side, point, region),
+      grid.widths_on(side, from, region),
+    )
+  }
 }
