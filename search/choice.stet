@@ -76,8 +76,10 @@ fn at_least_half_as_good(take start: Point, unknown: [Region]) -> Point {
   claim is_half_as_good(result, unknown)
 
   var best = start, to_beat = 2 * sure_gain(best, unknown), pending = copy unknown
-  while pending.pop() is some(region) {
-    decreases pending.sum(each => 2 * volume(each) - 1)
+
+  // Halving n points down to single ones makes fewer than 2n regions, so the passes never run out.
+  for pass in 0..2 * few_points {
+    invariant pending.sum(each => 2 * volume(each) - 1) <= 2 * few_points - pass
     invariant grid.all_have_dials(pending, (old start).size)
     invariant best == old start or times_covered(unknown, best) > 0
     invariant every point: Point {
@@ -91,6 +93,7 @@ fn at_least_half_as_good(take start: Point, unknown: [Region]) -> Point {
       }
     }
 
+    region = pending.pop() else break
     proof corners_reach_furthest(unknown, region)
 
     // No point in a region settles more by passing than its highest, or by failing than its lowest.
@@ -112,6 +115,7 @@ fn at_least_half_as_good(take start: Point, unknown: [Region]) -> Point {
     }
   }
 
+  prove pending.is_empty()
   best
 }
 
