@@ -111,7 +111,11 @@ pub fn Panel.new(dials: [Dial<Level>]) -> Panel<Level> fails DialError {
   Panel { scales }
 }
 
-pub fn Panel.names(self) -> List<Text> { @scales.map(scale => scale.name) }
+pub fn Panel.names(self) -> List<Text> {
+  claim result.size == @scales.size and every at, name in result { name == @scales[at].name }
+
+  @scales.map(scale => scale.name)
+}
 
 // The region that holds every setting.
 pub fn Panel.whole(self) -> Region {

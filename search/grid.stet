@@ -74,6 +74,7 @@ pub fn Region.count_up_to(self, point: [Position]) -> Int {
 
   var count = 1
   for dial, span in @spans {
+    invariant count == product(widths_on(:below, point, self)[..dial])
     invariant 0 <= count <= product(widths(self)[..dial])
 
     proof count_still_fits(self, dial, count, span.count_up_to(point[dial]))
@@ -92,6 +93,7 @@ pub fn Region.count_from(self, point: [Position]) -> Int {
 
   var count = 1
   for dial, span in @spans {
+    invariant count == product(widths_on(:above, point, self)[..dial])
     invariant 0 <= count <= product(widths(self)[..dial])
 
     proof count_still_fits(self, dial, count, span.count_from(point[dial]))

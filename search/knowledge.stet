@@ -78,7 +78,17 @@ pub fn Knowledge.verdict_at(self, point: [Position]) -> Verdict? {
 pub fn Knowledge.edge_points(self, verdict: Verdict) -> List<Point> {
   claim is_edge(result, verdict, @trials)
 
-  @edge.filter(trial => trial.verdict == verdict).map(trial => trial.point).sorted()
+  kept = @edge.filter(trial => trial.verdict == verdict)
+  points = kept.map(trial => trial.point)
+
+  // These steps only make the proof quicker.
+  prove every i in 0..kept.size {
+    every j in 0..kept.size { i == j or not follows(kept[i], kept[j].point) }
+  }
+
+  prove every trial in @trials { trial.verdict != verdict or is_settled(kept, trial.point) }
+  prove is_edge(points, verdict, @trials)
+  points.sorted()
 }
 
 pub fn Knowledge.unknown_count(self) -> Int {
