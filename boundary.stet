@@ -182,7 +182,6 @@ fn Mapper.unknown_regions(self) -> List<Region<Level>> {
   ordered = @known.unknown_in_order()
   var listed = List<Region<Level>>()
   for at, region in ordered {
-    invariant every each in listed { @is_on_dials(each) and @has_true_size(each) }
     invariant every setting: List<Level> {
       listed.count(each => @is_inside(setting, each))
         == grid.times_covered(ordered[..at], @panel.locate(setting))
@@ -289,10 +288,8 @@ proof fn half_as_good_in_settings<Level: Key + Copy + Owned>(
     }
   } by {
     sure_gains_agree(mapper, other)
-    sure_gains_agree(mapper, proposal)
     point: grid.Point = mapper.panel.locate(other)
     prove grid.lies_in(point, mapper.known.whole)
-    prove grid.times_covered(mapper.known.unknown, point) > 0
   }
 }
 

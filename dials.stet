@@ -121,9 +121,7 @@ pub fn Panel.names(self) -> List<Text> {
 pub fn Panel.whole(self) -> Region {
   claim @spans_exactly(result) and grid.is_countable(result)
 
-  whole = Region { spans: @scales.map(scale => Span { low: 0, high: scale.levels.size - 1 }) }
-  prove grid.widths(whole) == @scales.map(scale => Int(scale.levels.size))
-  whole
+  Region { spans: @scales.map(scale => Span { low: 0, high: scale.levels.size - 1 }) }
 }
 
 pub fn Panel.point_of(self, setting: [Level]) -> Point fails SettingError {

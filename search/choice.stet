@@ -45,10 +45,10 @@ fn climb(unknown: [Region]) -> Point? {
   claim if result is some(point) { times_covered(unknown, point) > 0 }
 
   centers = largest(unknown).map(at => unknown[at].center())
-  prove every center in centers { times_covered(unknown, center) > 0 }
   scores = centers.map(center => gain_at(center, unknown).score())
   var point = copy centers[try scores.find_max_by(score => score)]
   for _ in 0..max_rounds {
+    // The point never leaves the unknown regions, however it moves.
     invariant times_covered(unknown, point) > 0
 
     var has_moved = false
@@ -130,13 +130,10 @@ fn gain_if_passed(point: [Position], unknown: [Region]) -> Int {
   proved require is_searchable(unknown, point.size)
   claim result == grid.reach(unknown, :below, point) and 0 <= result <= total_volume(unknown)
 
-  proof grid.parts_are_smaller(unknown)
   var gain = 0
   for at, region in unknown {
     invariant gain == grid.reach(unknown[..at], :below, point)
       and 0 <= gain <= total_volume(unknown[..at])
-
-    prove total_volume(unknown[..at]) + volume(region) == total_volume(unknown[..at + 1])
 
     gain += region.count_up_to(point)
   }
@@ -148,13 +145,10 @@ fn gain_if_failed(point: [Position], unknown: [Region]) -> Int {
   proved require is_searchable(unknown, point.size)
   claim result == grid.reach(unknown, :above, point) and 0 <= result <= total_volume(unknown)
 
-  proof grid.parts_are_smaller(unknown)
   var gain = 0
   for at, region in unknown {
     invariant gain == grid.reach(unknown[..at], :above, point)
       and 0 <= gain <= total_volume(unknown[..at])
-
-    prove total_volume(unknown[..at]) + volume(region) == total_volume(unknown[..at + 1])
 
     gain += region.count_from(point)
   }
@@ -167,7 +161,6 @@ fn largest(regions: [Region]) -> List<Int> {
   proved require total_volume(regions) <= Int.max_value()
   claim result.is_empty() == regions.is_empty() and every at in result { 0 <= at < regions.size }
 
-  proof grid.parts_are_smaller(regions)
   var ranked = List.filled_by(regions.size, at => (-regions[at].size(), at))
   ranked.sort_by_int(((rank, _)) => rank)
   ranked.first_items(centers_to_try).map(((_, at)) => at)
@@ -192,7 +185,6 @@ fn sections_along(dial: Size, point: [Position], unknown: [Region]) -> List<Sect
   proved require is_searchable(unknown, point.size) and dial < point.size
   claim are_summable(result)
 
-  proof grid.parts_are_smaller(unknown)
   var sections = List<Section>()
   for at, region in unknown {
     invariant every section in sections {

@@ -83,18 +83,6 @@ pub proof fn points_are_inside(spans: [Span]) {
   if spans.size == 0 { return }
   last = spans.size - 1
   points_are_inside(spans[..last])
-  rows_are_inside(points_in(spans[..last]), spans)
-}
-
-proof fn rows_are_inside(starts: [[Int]], spans: [Span]) {
-  require spans.size > 0, every start in starts { is_in_spans(start, spans[..spans.size - 1]) }
-  claim every point in starts.flat_map(start => row(start, spans[spans.size - 1])) {
-    is_in_spans(point, spans)
-  }
-
-  final = starts.last() else return
-  rows_are_inside(starts[..starts.size - 1], spans)
-  prove every point in row(final, spans[spans.size - 1]) { is_in_spans(point, spans) }
 }
 
 spec fn is_in_spans(point: [Int], spans: [Span]) -> Bool {
@@ -110,9 +98,9 @@ pub proof fn points_are_listed_once(whole: Region, point: Point) {
   ones = point.map(_ => 1)
   count_between(whole.spans, point, point, ones)
   products.is_one(ones)
-  count_same(points_in(whole.spans), each => each == point, each => is_between(point, each, point))
 }
 
+// A region's size is the number of the grid's points that lie in it.
 pub proof fn volume_is_count(whole: Region, region: Region) {
   require is_within(region, whole)
   claim volume(region) == points_in(whole.spans).count(point => lies_in(point, region))
@@ -164,12 +152,10 @@ pub proof fn regions_are_within(whole: Region, regions: [Region]) {
 
   prove every region in regions { is_within(region, whole) } by {
     prove lies_in(region.lowest(), region) and lies_in(region.highest(), region)
-    prove times_covered(regions, region.lowest()) > 0
-    prove times_covered(regions, region.highest()) > 0
   }
 }
 
-// The same, counting only the points on one side of a given one.
+// Like `volumes_are_count`, but for only the points on one side of a given one.
 pub proof fn reach_is_count(whole: Region, regions: [Region], side: Side, from: Point) {
   require from.size == whole.spans.size, every region in regions { is_within(region, whole) }
   claim grid.reach(regions, side, from) == points_in(whole.spans).sum(point => {

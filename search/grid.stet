@@ -63,7 +63,6 @@ pub fn total_size(regions: [Region]) -> Int {
   proved require total_volume(regions) <= Int.max_value()
   claim result == total_volume(regions)
 
-  proof parts_are_smaller(regions)
   regions.sum(region => region.size())
 }
 
@@ -274,7 +273,6 @@ pub proof fn count_still_fits(region: Region, dial: Int, count: Int, factor: Int
   claim 0 <= count * factor <= product(widths(region)[..dial + 1]) <= volume(region)
 
   products.prefixes_are_smaller(widths(region))
-  product_grows(count, factor, product(widths(region)[..dial]), widths(region)[dial])
 }
 
 pub proof fn parts_are_smaller(regions: [Region]) {

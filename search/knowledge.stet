@@ -87,7 +87,6 @@ pub fn Knowledge.edge_points(self, verdict: Verdict) -> List<Point> {
   }
 
   prove every trial in @trials { trial.verdict != verdict or is_settled(kept, trial.point) }
-  prove is_edge(points, verdict, @trials)
   points.sorted()
 }
 
@@ -151,6 +150,7 @@ pub spec fn Knowledge.open_points(self) -> [[Int]] {
   points_in(@whole.spans).filter(point => not is_settled(@trials, point))
 }
 
+// The unknown regions' sizes add up to the number of open points, so no count of them overflows.
 pub proof fn unknown_adds_up(known: Knowledge) {
   claim every region in known.unknown { is_within(region, known.whole) }
   claim grid.total_volume(known.unknown) == known.open_points().size <= Int.max_value()
@@ -160,11 +160,9 @@ pub proof fn unknown_adds_up(known: Knowledge) {
   counting.regions_are_within(known.whole, known.unknown)
   counting.volumes_are_count(known.whole, known.unknown)
   counting.volume_is_count(known.whole, known.whole)
-  grid.parts_are_smaller(known.unknown)
   counting.points_are_inside(known.whole.spans)
   prove points.size == grid.volume(known.whole) by {
     prove every point in points { lies_in(point, known.whole) }
-    count_range(points, point => not lies_in(point, known.whole))
   }
 
   prove every point in points {
@@ -172,8 +170,6 @@ pub proof fn unknown_adds_up(known: Knowledge) {
   } by {
     open_point_is_covered(known, point)
   }
-
-  prove grid.total_volume(known.unknown) == known.open_points().size
 }
 
 // What a verdict would settle can be counted in the regions, or point by point.
@@ -191,19 +187,14 @@ pub proof fn reach_adds_up(known: Knowledge, side: grid.Side, from: Point) {
   } by {
     open_point_is_covered(known, point)
   }
-
-  prove grid.reach(known.unknown, side, from)
-    == points.count(point => not is_settled(known.trials, point) and grid.is_on(side, from, point))
 }
 
+// Knowledge's claim is about Points, and this carries it over to the plain lists of a count.
 proof fn open_point_is_covered(known: Knowledge, point: [Int]) {
   require lies_in(point, known.whole)
   claim times_covered(known.unknown, point) == Int(not is_settled(known.trials, point))
 
-  prove every dial in 0..point.size { 0 <= point[dial] <= 1 << 56 }
-
   as_point: Point = range_list(0, point.size).map(dial => Position(point[dial]))
-  prove as_point == point
   prove times_covered(known.unknown, as_point) == Int(not is_settled(known.trials, as_point))
 }
 

@@ -18,7 +18,6 @@ pub proof fn grows_with_factors(a: [Int], b: [Int]) {
   if a.size == 0 { return }
   last = a.size - 1
   grows_with_factors(a[..last], b[..last])
-  product_grows(product(a[..last]), a[last], product(b[..last]), b[last])
 }
 
 pub proof fn is_one(factors: [Int]) {
@@ -34,9 +33,5 @@ pub proof fn splits_at(at: Int, whole: [Int], a: [Int], b: [Int]) {
   claim product(a) + product(b) == product(whole)
 
   last = whole.size - 1
-  if at < last {
-    splits_at(at, whole[..last], a[..last], b[..last])
-  } else {
-    prove a[..last] == whole[..last] and b[..last] == whole[..last]
-  }
+  if at < last { splits_at(at, whole[..last], a[..last], b[..last]) }
 }

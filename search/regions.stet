@@ -17,7 +17,6 @@ pub fn without(take regions: List<Region>, hole: Region) -> List<Region> {
         == if lies_in(point, hole) { 0 } else { times_covered((old regions)[..at], point) }
     }
 
-    prove region.spans.size == hole.spans.size
     if region.meets(hole) { region.add_outside(hole, edit pieces) } else { untouched.push(region) }
   }
 
@@ -49,7 +48,6 @@ fn merged_along(dial: Size, take regions: List<Region>) -> List<Region> {
   var merged = List<Region>()
   prove every a in sorted { dial < a.spans.size and all_have_dials(sorted, a.spans.size) }
   for at, region in take regions {
-    invariant every each in merged { each.spans.size == sorted[0].spans.size }
     invariant every point: Point {
       times_covered(merged, point) == times_covered(sorted[..at], point)
     }

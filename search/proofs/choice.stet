@@ -26,10 +26,7 @@ proof fn next_factor_fits(count: Int, factor: Int, region: Region, skipped: Int,
   claim fits_so_far(if dial == skipped { count } else { count * factor }, region, skipped, dial + 1)
   claim 0 <= count * factor <= volume(region)
 
-  width = widths(region)[skipped]
   grid.count_still_fits(region, dial, count, factor)
-  grid.count_still_fits(region, dial, count, widths(region)[dial])
-  if skipped < dial { grid.count_still_fits(region, dial, count * width, factor) }
 }
 
 proof fn section_fits(sections: [Section], at: Int, position: Position) {
@@ -39,8 +36,6 @@ proof fn section_fits(sections: [Section], at: Int, position: Position) {
   claim 0 <= section.each.if_passed * section.span.count_up_to(position) <= most_added(section)
   claim 0 <= section.each.if_failed * section.span.count_from(position) <= most_added(section)
   claim sections[..at + 1].sum(each => most_added(each)) <= Int.max_value()
-
-  prove every each in sections { most_added(each) >= 0 }
 }
 
 proof fn corners_reach_furthest(unknown: [Region], region: Region) {
