@@ -57,24 +57,38 @@ earlier trial was the faulty one, do the same and leave that one out.
 ## What's proved
 - A setting whose verdict follows from earlier trials is never proposed, and proposals only stop
   when every setting is settled.
+- When 500 or fewer settings are unknown, a proposal is sure to settle at least half as many as any
+  other unknown setting is sure to. "Sure to" means whether it passes or fails.
 - No listed passing setting lies at or below another on every dial, and the same goes for the
   failing ones. Each had a trial with that verdict, and every trial follows from a listed one.
-- Each unknown setting is in exactly one listed region, and no settled one is in any.
+- Each unknown setting is in exactly one listed region, and no settled one is in any. A region's
+  corners are settings of the dials.
+- `unknown_count()` and each region's `size` are what you'd get by counting settings one by one.
 - A verdict on a valid setting is rejected exactly when it contradicts an earlier trial. The trial
-  that's named is one that it contradicts, and a rejection changes nothing.
+  that's named is the earliest that it contradicts, and a rejection changes nothing.
+- `trials()` lists every accepted trial, in order, with its number, setting and verdict.
 - `verdict_of` gives the verdict that follows from the trials, and none if there isn't one.
+- `Mapper.new` fails exactly in the cases that the table above lists, and `record` and `verdict_of`
+  give a `SettingError` exactly when the setting isn't on the dials.
+- No call panics or runs forever: no index is out of range, and no count overflows.
 
-The proofs are checked for levels that are Ints, and cover calls that return. Some checks of indexes
-and overflow are left to run time.
+The proofs are checked for levels that are Ints, and rely on std's own claims. They don't limit time
+or memory, which a search with many dials can run out of (see below). Your own `stet prove` checks
+the package's internal preconditions again for your type of level, which can take a minute the
+first time.
 
 ## What's only tested
-- How good the proposals are. One dial takes no more trials than a binary search. On small grids,
-  whole searches take at most a tenth more trials than weighing every unknown setting would.
-- The counts, the order of the report's lists, its printed form, the list from `trials()`, and that
-  a conflict names the earliest trial.
-- Which dials are accepted, and levels of other types.
+- How good the proposals are while more than 500 settings are unknown. There's no floor then. In
+  the first 30 trials on grids of 4 to 12 dials, the average proposal is sure to settle about three
+  quarters of what the best one would, and the worst at least a quarter.
+- How many trials a whole search takes. One dial takes no more than a binary search. On small grids,
+  searches take at most a tenth more than weighing every unknown setting would.
+- That merging keeps the list of unknown regions short.
+- The order of the report's lists, its printed form, and which `DialError` or `SettingError` you get.
+- That a resumed search goes on in the same way, and levels of other types.
 
-tests/model.tests compares the mapper with a plain model that looks at every setting.
+tests/model.tests compares the mapper with a plain model that looks at every setting, and
+tests/proposals.tests compares each proposal with the best one.
 
 ## How far it scales
 No search can finish without trying every setting on the edge, so a large map takes many trials.
