@@ -25,10 +25,28 @@ fn Survey.number_of(self, setting: [Int]) -> Int {
 
 fn Survey.record(edit self, setting: [Int], verdict: Verdict) {
   @mapper.record(setting, verdict)
+  @settle([setting], verdict)
+}
 
-  // A pass settles each setting that has the tried one at or above it, and a failure the reverse.
+// Records every `step`th level of each dial in every combination, as an earlier sweep would have.
+fn Survey.record_sweep(edit self, step: Int, passes: fn([Int]) -> Bool) {
+  var swept: List<List<Int>> = [[]]
+  for size in reverse @sizes {
+    swept = swept.flat_map(rest => List.filled_by(size.ceil_div(step), n => [n * step] + rest))
+  }
+
+  for setting in swept {
+    @mapper.record(setting, if passes(setting) { :passed } else { :failed })
+  }
+
+  @settle(swept.filter(setting => passes(setting)), :passed)
+  @settle(swept.filter(setting => not passes(setting)), :failed)
+}
+
+// A pass settles each setting that has a tried one at or above it, and a failure the reverse.
+fn Survey.settle(edit self, settings: [List<Int>], verdict: Verdict) {
   var tried = List.filled(@is_unknown.size, 0)
-  tried[@number_of(setting)] = 1
+  for setting in settings { tried[@number_of(setting)] = 1 }
   reached = if verdict is :passed { @totals_from(tried) } else { @totals_up_to(tried) }
   for number, count in reached {
     if count > 0 { @is_unknown[number] = false }
@@ -61,6 +79,20 @@ fn Survey.sure_gains(self) -> List<Int> {
   List.filled_by(ones.size, number => min(if_passed[number], if_failed[number]))
 }
 
+// Runs some trials. Returns what the worst of them was sure to settle, as a share of the most.
+fn Survey.worst_share(edit self, trial_count: Int, passes: fn([Int]) -> Bool) -> F64 {
+  var worst = 1.0
+  for _ in 0..trial_count {
+    setting = @mapper.next_trial() else break
+    gains = @sure_gains()
+    most = gains.max() else panic("a grid has settings")
+    worst = min(worst, F64(gains[@number_of(setting)]) / F64(most))
+    @record(setting, if passes(setting) { :passed } else { :failed })
+  }
+
+  worst
+}
+
 fn toss(edit coin: random.Rng) -> Verdict {
   if coin.chance(0.5) { :passed } else { :failed }
 }
@@ -87,6 +119,13 @@ test "a proposal doesn't get stuck where it's sure to settle 6, when another wou
   gains = survey.sure_gains()
   expect gains.max() == 16
   expect survey.mapper.next_trial() is some(setting) and gains[survey.number_of(setting)] >= 8
+}
+
+// The sweep leaves a long strip beyond its last level, and many small squares along the edge.
+test "after a coarse sweep, proposals don't go to small squares while a long strip is unknown" {
+  var survey = Survey.new([300, 300])
+  survey.record_sweep(4, setting => setting.sum() <= 538)
+  expect survey.worst_share(10, setting => setting.sum() <= 538) >= 0.5
 }
 
 const small_shapes: List<List<Int>> = [
