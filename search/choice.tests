@@ -74,6 +74,37 @@ test "a smaller region is picked if a trial there would settle more" {
   expect next_point([cube, line]) == [100, 100, 200]
 }
 
+type Tile = Int where 1 <= it <= 3
+type TileCount = Int where 20 <= it <= 30
+type SquareCount = Int where 0 <= it <= 60
+
+// The squares lie on a diagonal, so a trial in one settles nothing of the others, or of the block.
+test "a large block is found among small squares, however finely it's cut up" (
+  tile: (Tile, Tile),
+  tile_count: (TileCount, TileCount),
+  square_count: SquareCount,
+  seed: u16,
+) {
+  squares = List.filled_by(square_count, n => {
+    region_of([(100 + 4 * n, 103 + 4 * n), (300 - 4 * n, 303 - 4 * n)])
+  })
+
+  var unknown = List<Region>(), coin = random.new(seed)
+  for x in 0..tile_count.0 {
+    for y in 0..tile_count.1 {
+      (left, bottom) = (x * tile.0, 400 + y * tile.1)
+      unknown.push(region_of([(left, left + tile.0 - 1), (bottom, bottom + tile.1 - 1)]))
+    }
+  }
+
+  block_size = grid.total_size(unknown)
+  cut = coin.below(unknown.size + 1)
+  unknown = unknown[..cut] + squares + unknown[cut..]
+
+  // The block's center is sure to settle about a quarter of it.
+  expect next_point(unknown) is some(point) and sure_gain(point, unknown) >= block_size / 8
+}
+
 type Shape = List<Side> where 1 <= it.size <= 3
 type Side = Int where 1 <= it <= 5
 

@@ -191,3 +191,41 @@ test "on 4 to 12 dials, the average proposal is sure to settle about three quart
   expect total / F64(shares.size) >= 0.74
   expect shares.all(share => share >= 0.25)
 }
+
+type Edge = additive | multiplied | nowhere_passes | everywhere_passes
+
+// `limit` is from 0 to 1, and moves the edge from the lowest setting to the highest.
+fn Edge.passes(self, setting: [Int], sizes: [Int], limit: F64) -> Bool {
+  var sum = 0.0, product = 1.0
+  for dial, level in setting {
+    turned = F64(level + 1) / F64(sizes[dial])
+    (sum, product) = (sum + turned, product * turned)
+  }
+
+  match self {
+    :additive => sum <= limit * F64(sizes.size)
+    :multiplied => product <= limit.powi(sizes.size)
+    :nowhere_passes => false
+    :everywhere_passes => true
+  }
+}
+
+const swept_shapes: List<List<Int>> = [[160, 160], [28, 28, 28], [12, 12, 12, 12]]
+
+test "after coarse sweeps, a proposal is sure to settle at least a quarter of the most" {
+  set_time_limit(120s)
+  sizes = swept_shapes[each(0..swept_shapes.size)]
+  (edge, limit, step) = (each(Edge.additive, Edge.multiplied), each(0.6, 0.9), each(2, 4))
+  var survey = Survey.new(sizes)
+  survey.record_sweep(step, setting => edge.passes(setting, sizes, limit))
+  expect survey.worst_share(20, setting => edge.passes(setting, sizes, limit)) >= 0.25
+}
+
+const deep_shapes: List<List<Int>> = [[5, 5, 5, 5, 5, 5], [3, 3, 3, 3, 3, 3, 3, 3, 3]]
+
+test "on four kinds of edge, the first 60 proposals are sure to settle at least a quarter of the most" {
+  set_time_limit(120s)
+  (sizes, edge) = (deep_shapes[each(0..deep_shapes.size)], each(Edge.all))
+  var survey = Survey.new(sizes)
+  expect survey.worst_share(60, setting => edge.passes(setting, sizes, 0.6)) >= 0.25
+}
