@@ -1,15 +1,17 @@
 // Picks the next trial from the unknown regions.
 //
-// It scores the centers of the largest regions, and then moves the best of those along one dial at
-// a time, for as long as its score improves. That can get stuck far from the best point, so when
-// few points are unknown, it also makes sure that no other is more than twice as good.
+// It scores the centers of the largest regions, and of a sample of the rest, and then moves the
+// best of those along one dial at a time, for as long as its score improves. That can get stuck far
+// from the best point, so when few points are unknown, it also makes sure that no other is more
+// than twice as good.
 part proofs/choice
 
 import ./grid { Point, Position, Region, Span, times_covered, total_volume, volume, widths }
 import ./products { product }
 
-// These two only trade the time that a choice takes against how good it is.
-const centers_to_try = 16
+// These three only trade the time that a choice takes against how good it is.
+const largest_to_try = 16
+const samples_to_try = 16
 const max_rounds = 4
 
 // Ruling out a much better point takes time in the square of the number of regions. With this many
@@ -44,7 +46,7 @@ fn climb(unknown: [Region]) -> Point? {
   claim (result is none) == unknown.is_empty()
   claim if result is some(point) { times_covered(unknown, point) > 0 }
 
-  centers = largest(unknown).map(at => unknown[at].center())
+  centers = (largest(unknown) + sampled(unknown)).map(at => unknown[at].center())
   scores = centers.map(center => gain_at(center, unknown).score())
   var point = copy centers[try scores.find_max_by(score => score)]
   for _ in 0..max_rounds {
@@ -156,14 +158,36 @@ fn gain_if_failed(point: [Position], unknown: [Region]) -> Int {
   gain
 }
 
-// The indexes of the regions whose centers are worth scoring.
+// The indexes of the largest regions.
 fn largest(regions: [Region]) -> List<Int> {
   proved require total_volume(regions) <= Int.max_value()
   claim result.is_empty() == regions.is_empty() and every at in result { 0 <= at < regions.size }
 
   var ranked = List.filled_by(regions.size, at => (-regions[at].size(), at))
   ranked.sort_by_int(((rank, _)) => rank)
-  ranked.first_items(centers_to_try).map(((_, at)) => at)
+  ranked.first_items(largest_to_try).map(((_, at)) => at)
+}
+
+// The indexes of the regions that hold some evenly spaced points. A large area that's been cut into
+// small regions has none of the largest, but it gets its share of these.
+fn sampled(regions: [Region]) -> List<Int> {
+  proved require total_volume(regions) <= Int.max_value()
+  claim every at in result { 0 <= at < regions.size }
+
+  spacing = grid.total_size(regions) / samples_to_try + 1
+  var picked = List<Int>(), before = 0
+  for at, region in regions {
+    invariant before == total_volume(regions[..at])
+    invariant every earlier in picked { 0 <= earlier < at }
+
+    proof grid.parts_are_smaller(regions)
+
+    after = before + region.size()
+    if after / spacing > before / spacing { picked.push(at) }
+    before = after
+  }
+
+  picked
 }
 
 // The number of points that a trial can be expected to settle, if the edge is as likely to be near
