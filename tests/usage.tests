@@ -94,3 +94,13 @@ test "a variant lets each dial have its own kind of level" {
   expect mapper.verdict_of([:disk(:ssd), :users(50)]) == :failed
   expect "{mapper.report()}".contains("ssd")
 }
+
+test "ramping one dial down leaves three unknown regions, and not one for each step" {
+  levels = List.filled_by(100, n => n + 1)
+  var mapper = Mapper<Int>.new([Dial { name: "users", levels }, Dial { name: "size", levels }])
+  for users in reverse levels {
+    mapper.record([users, 25], if users <= 75 { :passed } else { :failed })
+  }
+
+  expect mapper.report().unknown.size <= 3
+}
