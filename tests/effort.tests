@@ -1,5 +1,6 @@
 // Checks that trials aren't wasted, on pretend systems with edges of several shapes.
 import boundary { Dial, Mapper, Verdict }
+import random
 
 type System = additive | multiplied | bottleneck | spherical
 
@@ -143,4 +144,29 @@ test "a hundred trials on six dials leave a list of regions that's kept short by
 
   // There are about 10,900. Merging along only the first three dials would leave 13,000.
   expect region_count <= 12_000
+}
+
+type LevelCount = Int where 1 <= it <= 20
+type Grid = List<LevelCount> where 1 <= it.size <= 6
+
+// Each step of the ramp settles all that the ones before it did, so the last says as much as all.
+test "a ramp along any dial leaves no more unknown regions than its last step would alone" (
+  grid: Grid,
+  verdict: Verdict,
+  seed: u16,
+) {
+  sizes = grid.map(count => Int(count))
+  var coin = random.new(seed), ramped = mapper_of(sizes), direct = mapper_of(sizes)
+  last = sizes.map(size => 1 + coin.below(size))
+  dial = coin.below(sizes.size)
+  for level in 1..=sizes[dial] {
+    var setting = copy last
+    setting[dial] = if verdict is :passed { level } else { sizes[dial] + 1 - level }
+    ramped.record(setting, verdict)
+    if setting == last { break }
+  }
+
+  direct.record(last, verdict)
+  expect ramped.unknown_count() == direct.unknown_count()
+  expect ramped.report().unknown.size <= direct.report().unknown.size
 }
