@@ -24,6 +24,9 @@ pub fn Span.has(self, position: Int) -> Bool { @low <= position <= @high }
 
 pub fn Span.meets(self, other: Span) -> Bool { @low <= other.high and other.low <= @high }
 
+// Whether the spans meet, or one begins just after the other ends.
+pub fn Span.touches(self, other: Span) -> Bool { @low <= other.high + 1 and other.low <= @high + 1 }
+
 // The smallest span that covers both.
 pub fn Span.joined(self, other: Span) -> Span {
   Span { low: min(@low, other.low), high: max(@high, other.high) }
@@ -127,6 +130,13 @@ pub fn Region.meets(self, other: Region) -> Bool {
   require other.spans.size == @spans.size
 
   every dial in 0..@spans.size { @spans[dial].meets(other.spans[dial]) }
+}
+
+// Whether the two regions meet, or have no gap between them on any dial.
+pub fn Region.touches(self, other: Region) -> Bool {
+  require other.spans.size == @spans.size
+
+  every dial in 0..@spans.size { @spans[dial].touches(other.spans[dial]) }
 }
 
 // Adds to `pieces` the part of this region that's outside a hole that it meets, as regions that

@@ -17,7 +17,13 @@ pub fn without(take regions: List<Region>, hole: Region) -> List<Region> {
         == if lies_in(point, hole) { 0 } else { times_covered((old regions)[..at], point) }
     }
 
-    if region.meets(hole) { region.add_outside(hole, edit pieces) } else { untouched.push(region) }
+    if region.meets(hole) {
+      region.add_outside(hole, edit pieces)
+    } else if region.touches(hole) {
+      pieces.push(region)  // It isn't cut, but a new piece may fit onto it.
+    } else {
+      untouched.push(region)
+    }
   }
 
   // One cut often leaves pieces of neighboring regions that fit together. Merging them keeps the

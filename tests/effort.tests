@@ -142,8 +142,8 @@ test "a hundred trials on six dials leave a list of regions that's kept short by
     region_count += mapper.report().unknown.size
   }
 
-  // There are about 10,900. Merging along only the first three dials would leave 13,000.
-  expect region_count <= 12_000
+  // There are about 8,800. Merging along only the first three dials would leave 11,000.
+  expect region_count <= 9600
 }
 
 type LevelCount = Int where 1 <= it <= 20
