@@ -68,6 +68,15 @@ test "a large region is found among many small ones" {
   expect next_point(unknown) == [75, 25]
 }
 
+test "the largest regions are tried even if they hold a tiny share of the unknown points" {
+  var unknown = List.filled_by(2000, n => region_of([(n, n), (4000 - n, 4000 - n)]))
+
+  // The square is the larger, but a trial on the line is sure to settle more.
+  unknown.insert(0, region_of([(2010, 2016), (100, 106)]))
+  unknown.insert(0, region_of([(2020, 2020), (0, 40)]))
+  expect next_point(unknown) == [2020, 20]
+}
+
 test "a smaller region is picked if a trial there would settle more" {
   cube = region_of([(0, 8), (0, 8), (1000, 1008)])
   line = region_of([(100, 100), (100, 100), (0, 400)])

@@ -167,7 +167,7 @@ const wide_shapes: List<List<Int>> = [
 ]
 
 // Each of these brings the average under the limit: sliding along only five dials, sliding for one
-// round, starting from one center, and starting from the smallest regions.
+// round, and starting only from the largest regions.
 test "on 4 to 12 dials, the average proposal is sure to settle about three quarters of the most" {
   set_time_limit(120s)
   var shares = List<F64>()
@@ -188,7 +188,7 @@ test "on 4 to 12 dials, the average proposal is sure to settle about three quart
 
   var total = 0.0
   for share in shares { total += share }
-  expect total / F64(shares.size) >= 0.74
+  expect total / F64(shares.size) >= 0.78
   expect shares.all(share => share >= 0.25)
 }
 
