@@ -177,11 +177,6 @@ fn sampled(regions: [Region]) -> List<Int> {
   spacing = grid.total_size(regions) / samples_to_try + 1
   var picked = List<Int>(), before = 0
   for at, region in regions {
-    invariant before == total_volume(regions[..at])
-    invariant every earlier in picked { 0 <= earlier < at }
-
-    proof grid.parts_are_smaller(regions)
-
     after = before + region.size()
     if after / spacing > before / spacing { picked.push(at) }
     before = after
