@@ -4,8 +4,14 @@
 - **What is "much of what remains"?** A trial's verdict isn't known when it's picked, so we look
   for one that settles many unknown settings whether it passes or fails. The search needn't find
   the very best one. With 500 or fewer unknown, we take "much" to mean at least half of what the
-  best one is sure to settle. With more there's no such floor, since ruling out a better trial takes
-  time in the square of the number of regions. Is a floor there worth seconds or minutes a proposal?
+  best one is sure to settle. With more there's no such floor, and a proposal can be a seventh of
+  the best. Is a floor worth the time? On two or three dials it makes a large search 7 to 60 times
+  as slow, at up to 0.6 s a proposal, and saves next to no trials. On more dials it would cost more.
+- **Should a proposal ever gamble on the likelier verdict?** None does, so a simple edge is slow to
+  find: on 6 dials of 10 levels where everything passes, a search takes about 1,000 trials, where
+  trying the highest setting would take one. Trying corners first, or reaching further after a run
+  of equal verdicts, could save most of those. But such a trial settles almost nothing when it goes
+  the other way, so rule 6 would have to give.
 - **Which earlier trial is named, if a verdict conflicts with several?** The earliest.
 - **May a caller record a setting that wasn't proposed?** Yes. That is how earlier results are
   brought in, and how a search is resumed.

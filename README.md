@@ -37,9 +37,10 @@ unknown          (none)
 demo/main.stet is a longer example, with three dials, a budget of trials and a rejected verdict.
 
 ## The calls
-A dial's levels go from the easiest to the hardest, and only that order counts. They can be numbers,
-text or any other type that can be a Map's key. To mix kinds, use a variant. A setting is a list
-with one level for each dial, in the order that you declared the dials.
+A dial's levels go from the easiest to the hardest, and only that order counts. They can be Ints,
+text or any other type that can be a Map's key. A float can't, so use a Decimal for fractions. To
+mix kinds, use a variant. A setting is a list with one level for each dial, in the order that you
+declared the dials.
 
 | Call | What it does |
 |-|-|
@@ -79,10 +80,11 @@ first time.
 
 ## What's only tested
 - How good the proposals are while more than 500 settings are unknown. There's no floor then. In
-  the first 30 trials on grids of 4 to 12 dials, the average proposal is sure to settle about three
-  quarters of what the best one would, and the worst at least a quarter.
+  the tests, on 2 to 12 dials, every proposal is sure to settle at least a quarter of what the best
+  one would, and early ones average about three quarters. Longer searches on many dials do worse:
+  on 12 dials of 3 levels, the average can be under a half, and the worst a seventh.
 - How many trials a whole search takes. One dial takes no more than a binary search. On small grids,
-  searches take at most a tenth more than weighing every unknown setting would.
+  searches average at most a tenth more than weighing every unknown setting would.
 - That merging keeps the list of unknown regions short.
 - The order of the report's lists, its printed form, and which `DialError` or `SettingError` you get.
 - That a resumed search goes on in the same way, and levels of other types.
@@ -92,15 +94,19 @@ tests/proposals.tests compares each proposal with the best one.
 
 ## How far it scales
 No search can finish without trying every setting on the edge, so a large map takes many trials.
-Give it a budget, and read the report at any point. Settings are never listed one by one, but with
-many dials the unknown regions multiply as trials are added, and so do time and memory. These are
-from bench/main.stet:
+A simple edge can take many too, since proposals never gamble on one verdict. If everything passes,
+it takes 35 trials to find that out on 3 dials of 10 levels, and about 1,000 on 6 dials. If you
+suspect that, try the highest setting yourself and record it.
+
+Give a search a budget, and read the report at any point. Settings are never listed one by one, but
+with many dials the unknown regions multiply as trials are added, and so do time and memory. These
+are from bench/main.stet:
 
 | Dials | Trials | On the edge | Left unknown | Slowest proposal and record |
 |-|-:|-:|-:|-:|
 | 1 of 1,000,000 levels | 20 | 2 | none | under 1 ms |
-| 3 of 10 levels | 130 | 88 | none | under 1 ms |
-| 3 of 50 levels | 2,769 | 1,716 | none | about 1 ms |
-| 3 of 100,000 levels | stopped at 1,000 | 928 | 8% | about 30 ms |
-| 6 of 100 levels | stopped at 300 | 300 | 72% | about 250 ms |
-| 10 of 10 levels | stopped at 150 | 148 | 93% | about 250 ms |
+| 3 of 10 levels | 134 | 88 | none | under 1 ms |
+| 3 of 50 levels | 2,755 | 1,716 | none | a few ms |
+| 3 of 100,000 levels | stopped at 1,000 | 919 | 8% | about 10 ms |
+| 6 of 100 levels | stopped at 300 | 300 | 71% | about 600 ms |
+| 10 of 10 levels | stopped at 150 | 149 | 93% | about 400 ms |
