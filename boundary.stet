@@ -13,6 +13,7 @@ import ./dials { Panel }
 import ./report
 import ./search/choice
 import ./search/counting { is_between, points_in }
+import ./search/gambler { Gambler }
 import ./search/grid { is_no_higher }
 import ./search/knowledge { Knowledge, follows, is_settled }
 
@@ -36,7 +37,11 @@ Conflict<Level: Key + Copy + Owned + Shown> is Shown {
   }
 }
 
-pub type Mapper<Level: Key + Copy + Owned> { panel: Panel<Level>, known: Knowledge }
+pub type Mapper<Level: Key + Copy + Owned> {
+  panel: Panel<Level>,
+  known: Knowledge,
+  gambler: Gambler,
+}
   claim @panel.spans_exactly(@known.whole)
 
 pub fn Mapper.new(declared: [Dial<Level>]) -> Mapper<Level> fails DialError {
@@ -46,7 +51,7 @@ pub fn Mapper.new(declared: [Dial<Level>]) -> Mapper<Level> fails DialError {
   }
 
   panel = Panel.new(declared)
-  Mapper { panel, known: Knowledge.new(panel.whole()) }
+  Mapper { panel, known: Knowledge.new(panel.whole()), gambler: Gambler.new() }
 }
 
 // Proposes a setting to try, or returns none if they're all settled. It proposes the same one until
@@ -60,15 +65,15 @@ pub fn Mapper.next_trial(self) -> List<Level>? {
     every setting: List<Level> { not @is_unknown(setting) }
   }
 
-  // When few settings are left, none is sure to settle more than twice as many as the proposal.
-  claim if result is some(setting) and @known.open_points().size <= 500 {
+  // When few settings are left, none is sure to settle more than twice as many as the proposal,
+  // unless it's a turn to gamble.
+  claim if result is some(setting) and not @may_gamble() and @known.open_points().size <= 500 {
     every other: List<Level> {
       if @is_unknown(other) { @sure_to_settle(other) <= 2 * @sure_to_settle(setting) }
     }
   }
 
-  proof knowledge.unknown_adds_up(@known)
-  point = try choice.next_point(@known.unknown)
+  point = try @gambler.next_point(@known)
   proposal = @panel.setting_at(point)
   proof half_as_good_in_settings(self, proposal)
   proposal
@@ -109,10 +114,16 @@ pub fn Mapper.record(edit self, setting: [Level], verdict: Verdict)
 
   claim identical(@panel, old @panel)
 
-  point = @panel.point_of(setting)
-  @known.record(knowledge.Trial { point, verdict }) catch contradiction {
+  // A turn to gamble ends when something is settled, and the next turn isn't one.
+  claim if (old self).may_gamble() and (old self).is_unknown(setting) { not @may_gamble() }
+
+  trial = knowledge.Trial { point: @panel.point_of(setting), verdict }
+  is_new = @known.verdict_at(trial.point) is none
+  @known.record(trial) catch contradiction {
     fail Conflict { earlier: @trial_at(contradiction.earlier) }
   }
+
+  if is_new { @gambler.learn(trial, @known) }
 }
 
 // The verdict that follows from the trials so far, or none if the setting is still unknown.
@@ -228,6 +239,8 @@ fn Mapper.trial_at(self, index: Size) -> Trial<Level> {
 spec fn Mapper.is_unknown(self, setting: [Level]) -> Bool {
   @panel.has_setting(setting) and not is_settled(@known.trials, @panel.locate(setting))
 }
+
+spec fn Mapper.may_gamble(self) -> Bool { not @gambler.bets.is_empty() }
 
 // How many unknown settings a trial would settle, with whichever verdict settles fewer.
 spec fn Mapper.sure_to_settle(self, setting: [Level]) -> Int {

@@ -122,13 +122,13 @@ fn at_least_half_as_good(take start: Point, unknown: [Region]) -> Point {
 }
 
 // How many unknown points a trial would settle, whichever way it went.
-fn sure_gain(point: [Position], unknown: [Region]) -> Int {
+pub fn sure_gain(point: [Position], unknown: [Region]) -> Int {
   proved require is_searchable(unknown, point.size)
 
   min(gain_if_passed(point, unknown), gain_if_failed(point, unknown))
 }
 
-fn gain_if_passed(point: [Position], unknown: [Region]) -> Int {
+pub fn gain_if_passed(point: [Position], unknown: [Region]) -> Int {
   proved require is_searchable(unknown, point.size)
   claim result == grid.reach(unknown, :below, point) and 0 <= result <= total_volume(unknown)
 
@@ -143,7 +143,7 @@ fn gain_if_passed(point: [Position], unknown: [Region]) -> Int {
   gain
 }
 
-fn gain_if_failed(point: [Position], unknown: [Region]) -> Int {
+pub fn gain_if_failed(point: [Position], unknown: [Region]) -> Int {
   proved require is_searchable(unknown, point.size)
   claim result == grid.reach(unknown, :above, point) and 0 <= result <= total_volume(unknown)
 

@@ -1,10 +1,20 @@
 // Compares each proposal with the best one, on grids of many dials.
 import boundary { Dial, Mapper, Verdict }
 import random
+import ../search/choice
+import ../search/grid { Point, Position, Region, Span }
+import ../search/knowledge { Knowledge, Trial }
 
 // A mapper, beside a plain record of which settings are unknown. A level is its own position, and
 // settings are numbered like an odometer, whose first dial turns fastest.
-type Survey { mapper: Mapper<Int>, sizes: List<Int>, is_unknown: List<Bool> }
+type Survey {
+  mapper: Mapper<Int>,
+  sizes: List<Int>,
+  is_unknown: List<Bool>,
+
+  // The mapper doesn't say which proposals are gambles, so the ordinary ones are found from this.
+  known: Knowledge,
+}
 
 fn Survey.new(sizes: [Int]) -> Survey {
   mapper = Mapper.new(List.filled_by(sizes.size, n => Dial {
@@ -14,7 +24,14 @@ fn Survey.new(sizes: [Int]) -> Survey {
 
   var count = 1
   for size in sizes { count *= size }
-  Survey { mapper, sizes, is_unknown: List.filled(count, true) }
+  known = Knowledge.new(Region { spans: sizes.map(size => Span { low: 0, high: size - 1 }) })
+  Survey { mapper, sizes, is_unknown: List.filled(count, true), known }
+}
+
+fn point_of(setting: [Int]) -> Point { setting.map(level => Position(level)) }
+
+fn Survey.is_gamble(self, proposal: [Int]) -> Bool {
+  choice.next_point(@known.unknown) != point_of(proposal)
 }
 
 fn Survey.number_of(self, setting: [Int]) -> Int {
@@ -24,8 +41,24 @@ fn Survey.number_of(self, setting: [Int]) -> Int {
 }
 
 fn Survey.record(edit self, setting: [Int], verdict: Verdict) {
-  @mapper.record(setting, verdict)
+  @tell_mapper(setting, verdict)
   @settle([setting], verdict)
+}
+
+fn Survey.tell_mapper(edit self, setting: [Int], verdict: Verdict) {
+  @mapper.record(setting, verdict)
+  @known.record(Trial { point: point_of(setting), verdict })
+}
+
+// The next ordinary proposal. If a gamble comes first, it's run, and another mustn't follow it.
+fn Survey.next_ordinary(edit self, run: fn([Int]) -> Verdict) -> List<Int>? {
+  first = try @mapper.next_trial()
+  if not @is_gamble(first) { return first }
+
+  @record(first, run(first))
+  second = try @mapper.next_trial()
+  expect not @is_gamble(second)
+  second
 }
 
 // Records every `step`th level of each dial in every combination, as an earlier sweep would have.
@@ -36,7 +69,7 @@ fn Survey.record_sweep(edit self, step: Int, passes: fn([Int]) -> Bool) {
   }
 
   for setting in swept {
-    @mapper.record(setting, if passes(setting) { :passed } else { :failed })
+    @tell_mapper(setting, if passes(setting) { :passed } else { :failed })
   }
 
   @settle(swept.filter(setting => passes(setting)), :passed)
@@ -79,11 +112,12 @@ fn Survey.sure_gains(self) -> List<Int> {
   List.filled_by(ones.size, number => min(if_passed[number], if_failed[number]))
 }
 
-// Runs some trials. Returns what the worst of them was sure to settle, as a share of the most.
+// Runs this many ordinary proposals, and any gambles between them. Returns what the worst ordinary
+// one was sure to settle, as a share of the most.
 fn Survey.worst_share(edit self, trial_count: Int, passes: fn([Int]) -> Bool) -> F64 {
   var worst = 1.0
   for _ in 0..trial_count {
-    setting = @mapper.next_trial() else break
+    setting = @next_ordinary(bet => if passes(bet) { :passed } else { :failed }) else break
     gains = @sure_gains()
     most = gains.max() else panic("a grid has settings")
     worst = min(worst, F64(gains[@number_of(setting)]) / F64(most))
@@ -135,7 +169,7 @@ const small_shapes: List<List<Int>> = [
   [2, 2, 2, 2, 2, 2, 2, 2, 2, 2],
 ]
 
-test "with 500 or fewer unknown, a proposal is sure to settle at least half of the most" (
+test "with 500 or fewer unknown, an ordinary proposal is sure to settle at least half of the most" (
   seed: u16,
 ) {
   set_time_limit(120s)
@@ -146,6 +180,7 @@ test "with 500 or fewer unknown, a proposal is sure to settle at least half of t
     gains = survey.sure_gains()
     if survey.mapper.unknown_count() <= 500 {
       expect gains.all(gain => gain <= 2 * gains[survey.number_of(setting)])
+        or survey.is_gamble(setting)
     }
 
     // Now and then, some other setting is recorded unasked.
@@ -175,7 +210,7 @@ test "on 4 to 12 dials, the average proposal is sure to settle about three quart
     for seed in 0..8 {
       var survey = Survey.new(sizes), coin = random.new(u16(seed))
       for _ in 0..30 {
-        setting = survey.mapper.next_trial() else break
+        setting = survey.next_ordinary(_ => toss(edit coin)) else break
         gains = survey.sure_gains()
         most = gains.max() else panic("a grid has settings")
         shares.push(F64(gains[survey.number_of(setting)]) / F64(most))
@@ -207,6 +242,28 @@ fn Edge.passes(self, setting: [Int], sizes: [Int], limit: F64) -> Bool {
     :multiplied => product <= limit.powi(sizes.size)
     :nowhere_passes => false
     :everywhere_passes => true
+  }
+}
+
+// This holds whichever of the proposals the mapper takes to be gambles.
+test "with 500 or fewer unknown, one of any two proposals in a row is sure to settle half of the most" (
+  seed: u16,
+  edge: Edge,
+) {
+  set_time_limit(120s)
+  var coin = random.new(seed)
+  (sizes, limit) = (small_shapes[coin.below(small_shapes.size)], coin.float())
+
+  // The dials past this many make no difference.
+  used = 1 + coin.below(sizes.size)
+  var survey = Survey.new(sizes), was_risky = false
+  while survey.mapper.next_trial() is some(setting) {
+    (gains, count) = (survey.sure_gains(), survey.mapper.unknown_count())
+    is_risky = count <= 500 and gains.any(gain => gain > 2 * gains[survey.number_of(setting)])
+    expect not (was_risky and is_risky)
+    was_risky = is_risky
+    passes = edge.passes(setting[..used], sizes[..used], limit)
+    survey.record(setting, if passes { :passed } else { :failed })
   }
 }
 

@@ -1,0 +1,73 @@
+// Decides when a proposal may be a gamble, which settles much if it goes the likelier way, and
+// little otherwise.
+//
+// Gambles are paid for in credit, which trials earn slowly and wins earn quickly. So they take
+// every other turn while they find a simple edge, and waste few trials on a curved one.
+import ./choice
+import ./grid { Point, times_covered }
+import ./guesses
+import ./knowledge { Knowledge, Trial }
+
+// Each trial earns 1, so with no wins, one trial in this many can be a gamble.
+const stake = 8
+
+// A win pays for itself and for two losses, since about half of the gambles that close in on a
+// dial's limit are lost.
+const payout = 3 * stake
+
+// A long run of wins can't pay for a long run of losses.
+const most_credit = 10 * stake
+
+type Credit = Int where 0 <= it <= most_credit
+
+pub type Gambler {
+  credit: Credit,
+
+  // What the next proposal may gamble on, each with its likelier verdict.
+  pub readonly bets: List<Trial>,
+}
+
+pub fn Gambler.new() -> Gambler { Gambler { credit: 1, bets: [] } }
+
+// Returns an unknown point, or none if there isn't one. It's the bet that would settle the most if
+// it were won, unless the ordinary choice is sure to settle as much.
+pub fn Gambler.next_point(self, known: Knowledge) -> Point? {
+  claim (result is none) == known.unknown.is_empty()
+  claim if result is some(point) { times_covered(known.unknown, point) > 0 }
+  claim if result is some(point) and @bets.is_empty() and known.open_points().size <= 500 {
+    choice.is_half_as_good(point, known.unknown)
+  }
+
+  proof knowledge.unknown_adds_up(known)
+  var best = try choice.next_point(known.unknown)
+  if @bets.is_empty() { return best }
+
+  var to_beat = choice.sure_gain(best, known.unknown)
+  for bet in @bets {
+    // With this test, no slip in the guesses could propose a settled point.
+    if not known.unknown.any(region => region.has(bet.point)) { continue }
+    gain = match bet.verdict {
+      :passed => choice.gain_if_passed(bet.point, known.unknown)
+      :failed => choice.gain_if_failed(bet.point, known.unknown)
+    }
+
+    if gain > to_beat { (best, to_beat) = (bet.point, gain) }
+  }
+
+  best
+}
+
+// Takes in a trial that has just settled something new.
+pub fn Gambler.learn(edit self, trial: Trial, known: Knowledge) {
+  // Two turns in a row never have bets.
+  claim (old @bets).is_empty() or @bets.is_empty()
+
+  @credit = min(@credit + 1 + if @bets.has(trial) { payout } else { 0 }, most_credit)
+  if not @bets.is_empty() {
+    @bets.clear()
+  } else if @credit >= stake {
+    // The stake is spent even if no bet is found or run, so that importing trials seldom looks.
+    @credit -= stake
+    @bets = guesses.from(known)
+  }
+}
