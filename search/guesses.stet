@@ -1,20 +1,130 @@
 // Guesses at verdicts, by supposing that the edge is as simple as the trials so far allow.
 //
 // A wrong guess only costs a trial, since nothing is settled until a real verdict is recorded.
-import ./knowledge { Knowledge, Trial }
+import ./grid { Point, Position, Region }
+import ./knowledge { Knowledge, Trial, Verdict }
+
+// Each guess is weighed against all the unknown regions, so this keeps a proposal quick.
+const most_guesses = 16
+
+// The edge so far.
+type Evidence {
+  whole: Region,
+  passes: List<Point>,
+  failures: List<Point>,
+
+  // The highest position that has passed on each dial.
+  cleared: Point,
+
+  // The dials that have several levels, from the one with the least effect to the one with the
+  // most.
+  dials: List<Size>,
+}
+
+// An account of the failures. Any dial that it doesn't name is taken to make no difference.
+data Theory {
+  // Each of these has a limit of its own, beyond which everything fails.
+  limited: List<Size>,
+}
 
 // Some unknown points that are worth a gamble, each with its likelier verdict.
 pub fn from(known: Knowledge) -> List<Trial> {
+  whole = known.whole
+  var dials = List<Size>()
+  for dial, span in whole.spans {
+    if span.size() > 1 { dials.push(dial) }
+  }
+
   // On a single dial, a lost gamble would be one trial more than a binary search takes.
-  if known.whole.spans.count(span => span.size() > 1) < 2 { return [] }
+  if dials.size < 2 { return [] }
 
-  if known.edge.all(trial => trial.verdict is :passed) {
-    return [Trial { point: known.whole.highest(), verdict: :passed }]
+  (passes, failures) = (points_with(:passed, known.edge), points_with(:failed, known.edge))
+  if failures.is_empty() { return [Trial { point: whole.highest(), verdict: :passed }] }
+  if passes.is_empty() { return [Trial { point: whole.lowest(), verdict: :failed }] }
+
+  var cleared = whole.lowest()
+  for pass in passes {
+    cleared = List.filled_by(pass.size, dial => max(cleared[dial], pass[dial]))
   }
 
-  if known.edge.all(trial => trial.verdict is :failed) {
-    return [Trial { point: known.whole.lowest(), verdict: :failed }]
+  // A dial's effect is how much further it's turned in the average failure than in the average
+  // pass.
+  dials.sort_by(dial => {
+    (mean_position(failures, dial) - mean_position(passes, dial)) / F64(whole.spans[dial].size())
+  })
+
+  evidence = Evidence { whole, passes, failures, cleared, dials }
+  theory = evidence.simplest_theory() else return []
+
+  // The latest trials are the likeliest to have left something large to settle.
+  var guesses = List<Trial>()
+  for trial in reverse known.edge {
+    point = match trial.verdict {
+      :passed => evidence.raised(theory)
+      :failed => evidence.lowered(trial.point)
+    }
+
+    if point != trial.point { guesses.push_unique(Trial { point, verdict: trial.verdict }) }
+    if guesses.size == most_guesses { break }
   }
 
-  []
+  guesses
+}
+
+fn points_with(verdict: Verdict, trials: [Trial]) -> List<Point> {
+  trials.filter(trial => trial.verdict == verdict).map(trial => trial.point)
+}
+
+fn mean_position(points: [Point], dial: Size) -> F64 {
+  var total = 0.0
+  for point in points { total += F64(point[dial]) }
+  total / F64(points.size)
+}
+
+// Leaves each dial out of the theory in turn, if the trials allow. Those with the least effect get
+// the first chance to go.
+fn Evidence.simplest_theory(self) -> Theory? {
+  var theory = Theory { limited: @dials }
+  if not @fits(theory) { return none }
+
+  for dial in @dials {
+    simpler = Theory { limited: theory.limited.filter(other => other != dial) }
+    if @fits(simpler) { theory = simpler }
+  }
+
+  theory
+}
+
+// Whether the theory accounts for every failure.
+fn Evidence.fits(self, theory: Theory) -> Bool {
+  @failures.all(failure => @is_over_a_limit(failure, theory))
+}
+
+fn Evidence.is_over_a_limit(self, failure: Point, theory: Theory) -> Bool {
+  theory.limited.any(dial => failure[dial] > @cleared[dial])
+}
+
+// A point that should pass. It has each dial as high as it has ever passed, and higher if that
+// should make no difference. Only half of those go to the top at once, so that a loss still helps
+// to tell which of them matters.
+fn Evidence.raised(self, theory: Theory) -> Point {
+  var point = copy @cleared
+  idle = @dials.filter(dial => {
+    point[dial] < @whole.spans[dial].high and not theory.limited.has(dial)
+  })
+
+  for dial in idle.first_items(idle.size.ceil_div(2)) { point[dial] = @whole.spans[dial].high }
+  point
+}
+
+// A point that should fail as this one did. Of the dials that could be over their limits, it keeps
+// the half that are furthest beyond what has passed, and it turns all others to the bottom.
+fn Evidence.lowered(self, failure: Point) -> Point {
+  suspects = @dials
+    .filter(dial => failure[dial] > @cleared[dial])
+    .sorted_by(dial => failure[dial] - @cleared[dial])
+
+  var point = @whole.lowest()
+  for dial in suspects.last_items(max(suspects.size / 2, 1)) { point[dial] = failure[dial] }
+  point
 }

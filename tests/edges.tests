@@ -1,5 +1,6 @@
 // Counts the trials that whole searches take, on simple edges and on curved ones.
 import boundary { Dial, Mapper }
+import random
 
 // Each dial's levels count from 1.
 fn mapper_of(sizes: [Int]) -> Mapper<Int> {
@@ -44,4 +45,65 @@ test "ten trials show that on any other grid too" (grid: Grid, passes: Bool) {
 test "a dial of 1,000 levels takes ten trials, even between two dials of one level" {
   (sizes, dial) = if each(true, false) { ([1000][..], 0) } else { ([1, 1000, 1][..], 1) }
   for limit in 0..=1000 { _ = finished(sizes, 10, setting => setting[dial] <= limit) }
+}
+
+// A setting passes if it's at or below `limits`. Checks the whole map, and the count of trials.
+fn expect_limits_found(sizes: [Int], limits: [Int], most_trials: Int) {
+  report = finished(sizes, most_trials, setting => {
+    every dial in 0..sizes.size { setting[dial] <= limits[dial] }
+  }).report()
+
+  var just_over = List<List<Int>>()
+  for dial, limit in reverse limits {
+    var setting = List.filled(sizes.size, 1)
+    setting[dial] = limit + 1
+    if limit < sizes[dial] { just_over.push(setting) }
+  }
+
+  expect report.highest_passing == [limits] and report.lowest_failing == just_over
+}
+
+test "a limit on any one of 5 dials of 8 takes at most 35 trials, wherever it lies" {
+  var limits = List.filled(5, 8)
+  limits[each(0..5)] = each(1..=8)
+  expect_limits_found(List.filled(5, 8), limits, 35)
+}
+
+test "a limit on each of 4 dials of 10 takes at most 70 trials" {
+  report = finished([10, 10, 10, 10], 70, s => s[0] <= 7 and s[1] <= 3 and s[2] <= 9 and s[3] <= 5)
+    .report()
+
+  expect report.highest_passing == [[7, 3, 9, 5]]
+  expect report.lowest_failing == [[1, 1, 1, 6], [1, 1, 10, 1], [1, 4, 1, 1], [8, 1, 1, 1]]
+}
+
+test "that holds for all 10,000 places that those limits can lie" {
+  set_time_limit(120s)
+  (a, b) = (each(1..=10), each(1..=10))
+  for c in 1..=10 {
+    for d in 1..=10 { expect_limits_found([10, 10, 10, 10], [a, b, c, d], 70) }
+  }
+}
+
+// With no gambles, each of these takes from about a hundred trials to many thousands.
+const other_grids: List<(List<Int>, Int, Int)> = [
+  ([1000, 1000], 45, 60),
+  ([100, 100, 100], 55, 75),
+  ([20, 3, 50, 7, 2], 45, 70),
+  ([1, 12, 12, 1, 12, 12], 35, 60),
+  ([10, 10, 10, 10, 10, 10], 45, 85),
+  ([4, 4, 4, 4, 4, 4, 4, 4], 45, 80),
+]
+
+test "on other grids, a limit on one dial or on all of them takes few trials" {
+  set_time_limit(120s)
+  (sizes, most_for_one, most_for_all) = other_grids[each(0..other_grids.size)]
+  var coin = random.new(u16(each(0..12)))
+  limits = sizes.map(size => 1 + coin.below(size))
+  expect_limits_found(sizes, limits, most_for_all)
+
+  var one_limit = copy sizes
+  dial = coin.below(sizes.size)
+  one_limit[dial] = each(1, limits[dial], max(sizes[dial] - 1, 1))
+  expect_limits_found(sizes, one_limit, most_for_one)
 }
