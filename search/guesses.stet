@@ -25,6 +25,9 @@ type Evidence {
 data Theory {
   // Each of these has a limit of its own, beyond which everything fails.
   limited: List<Size>,
+
+  // Within those limits, these decide the verdict together, and their edge can have any shape.
+  linked: List<Size>,
 }
 
 // Some unknown points that are worth a gamble, each with its likelier verdict.
@@ -54,14 +57,15 @@ pub fn from(known: Knowledge) -> List<Trial> {
   })
 
   evidence = Evidence { whole, passes, failures, cleared, dials }
-  theory = evidence.simplest_theory() else return []
+  theory = evidence.simplest_theory()
+  if theory.linked.size == evidence.dials.size { return [] }
 
   // The latest trials are the likeliest to have left something large to settle.
   var guesses = List<Trial>()
   for trial in reverse known.edge {
     point = match trial.verdict {
-      :passed => evidence.raised(theory)
-      :failed => evidence.lowered(trial.point)
+      :passed => evidence.raised(trial.point, theory)
+      :failed => evidence.lowered(trial.point, theory)
     }
 
     if point != trial.point { guesses.push_unique(Trial { point, verdict: trial.verdict }) }
@@ -81,50 +85,71 @@ fn mean_position(points: [Point], dial: Size) -> F64 {
   total / F64(points.size)
 }
 
-// Leaves each dial out of the theory in turn, if the trials allow. Those with the least effect get
-// the first chance to go.
-fn Evidence.simplest_theory(self) -> Theory? {
-  var theory = Theory { limited: @dials }
-  if not @fits(theory) { return none }
-
+// Begins with every dial linked, which fits any trials, and simplifies that a dial at a time. Those
+// with the least effect get the first chance to go.
+fn Evidence.simplest_theory(self) -> Theory {
+  var theory = Theory { limited: [], linked: @dials }
   for dial in @dials {
-    simpler = Theory { limited: theory.limited.filter(other => other != dial) }
+    simpler = Theory {
+      limited: theory.limited + [dial],
+      linked: theory.linked.filter(other => other != dial),
+    }
+
+    if @fits(simpler) { theory = simpler }
+  }
+
+  for dial in copy theory.limited {
+    simpler = Theory { ..theory, limited: theory.limited.filter(other => other != dial) }
     if @fits(simpler) { theory = simpler }
   }
 
   theory
 }
 
-// Whether the theory accounts for every failure.
+// Whether the theory accounts for every failure. One that's within the limits has to be higher than
+// each pass on some linked dial.
 fn Evidence.fits(self, theory: Theory) -> Bool {
-  @failures.all(failure => @is_over_a_limit(failure, theory))
+  @failures.all(failure => {
+    @is_over_a_limit(failure, theory)
+      or @passes.all(pass => theory.linked.any(dial => failure[dial] > pass[dial]))
+  })
 }
 
 fn Evidence.is_over_a_limit(self, failure: Point, theory: Theory) -> Bool {
   theory.limited.any(dial => failure[dial] > @cleared[dial])
 }
 
-// A point that should pass. It has each dial as high as it has ever passed, and higher if that
-// should make no difference. Only half of those go to the top at once, so that a loss still helps
-// to tell which of them matters.
-fn Evidence.raised(self, theory: Theory) -> Point {
+// A point that should pass as this one did. Each dial that isn't linked is as high as it has ever
+// passed, or at the top if it should make no difference. Only half of those go there at once, so
+// that a loss helps to tell which of them matters after all.
+fn Evidence.raised(self, pass: Point, theory: Theory) -> Point {
   var point = copy @cleared
+  for dial in theory.linked { point[dial] = pass[dial] }
+
   idle = @dials.filter(dial => {
-    point[dial] < @whole.spans[dial].high and not theory.limited.has(dial)
+    point[dial] < @whole.spans[dial].high
+      and not theory.limited.has(dial)
+      and not theory.linked.has(dial)
   })
 
   for dial in idle.first_items(idle.size.ceil_div(2)) { point[dial] = @whole.spans[dial].high }
   point
 }
 
-// A point that should fail as this one did. Of the dials that could be over their limits, it keeps
-// the half that are furthest beyond what has passed, and it turns all others to the bottom.
-fn Evidence.lowered(self, failure: Point) -> Point {
+// A point that should fail as this one did. All but the dials to blame are at the bottom.
+fn Evidence.lowered(self, failure: Point, theory: Theory) -> Point {
+  blamed = if @is_over_a_limit(failure, theory) { @main_suspects(failure) } else { theory.linked }
+  var point = @whole.lowest()
+  for dial in blamed { point[dial] = failure[dial] }
+  point
+}
+
+// Any dial that's higher than has ever passed could be over its limit. These are the half that are
+// furthest beyond, so that either verdict on them narrows it down.
+fn Evidence.main_suspects(self, failure: Point) -> List<Size> {
   suspects = @dials
     .filter(dial => failure[dial] > @cleared[dial])
     .sorted_by(dial => failure[dial] - @cleared[dial])
 
-  var point = @whole.lowest()
-  for dial in suspects.last_items(max(suspects.size / 2, 1)) { point[dial] = failure[dial] }
-  point
+  copy suspects.last_items(max(suspects.size / 2, 1))
 }

@@ -107,3 +107,44 @@ test "on other grids, a limit on one dial or on all of them takes few trials" {
   one_limit[dial] = each(1, limits[dial], max(sizes[dial] - 1, 1))
   expect_limits_found(sizes, one_limit, most_for_one)
 }
+
+test "a product of any two of 5 dials of 8 takes at most 120 trials" {
+  first = each(0..4)
+  second = each(first + 1..5)
+  report = finished(List.filled(5, 8), 120, s => s[first] * s[second] <= 20).report()
+
+  expect report.highest_passing
+    == [(2, 8), (3, 6), (4, 5), (5, 4), (6, 3), (8, 2)].map(((a, b)) => {
+      List.filled_by(5, dial => if dial == first { a } else if dial == second { b } else { 8 })
+    })
+
+  expect report.lowest_failing == [(3, 7), (4, 6), (5, 5), (6, 4), (7, 3)].map(((a, b)) => {
+    List.filled_by(5, dial => if dial == first { a } else if dial == second { b } else { 1 })
+  })
+}
+
+test "that holds for any limit on the product" {
+  limit = each(1..=64)
+  _ = finished(List.filled(5, 8), 120, s => s[1] * s[3] <= limit)
+}
+
+// Each trial near the edge is followed by a gamble, which carries it across the other dials.
+test "dials that make no difference cost about twice the trials, however many there are" {
+  set_time_limit(120s)
+  (sizes, limit) = each(([12, 12][..], 40), ([40, 40][..], 500), ([6, 6, 6][..], 40))
+  extra = each([9][..], [2, 30][..], [5, 5, 5, 5][..])
+  alone = finished(sizes, 1000, s => product_of(s) <= limit).trials().size
+  _ = finished(extra + sizes, 2 * alone + 40, s => product_of(s[extra.size..]) <= limit)
+}
+
+test "one dial can have its own limit, while two share one and the rest make no difference" {
+  limit = each(1..=7)
+  report = finished(List.filled(6, 8), 90, s => s[0] * s[4] <= 20 and s[2] <= limit).report()
+  expect report.highest_passing.size == 6 and report.lowest_failing.has([1, 1, limit + 1, 1, 1, 1])
+}
+
+fn product_of(levels: [Int]) -> Int {
+  var product = 1
+  for level in levels { product *= level }
+  product
+}
