@@ -7,6 +7,10 @@ import ./knowledge { Knowledge, Trial, Verdict }
 // Each guess is weighed against all the unknown regions, so this keeps a proposal quick.
 const most_guesses = 16
 
+// On a long edge, comparing every pass with every failure would take far longer than a proposal.
+// Only pairs that include one of this many latest passes or failures are compared.
+const latest_to_compare = 32
+
 // The edge so far.
 type Evidence {
   whole: Region,
@@ -106,12 +110,16 @@ fn Evidence.simplest_theory(self) -> Theory {
   theory
 }
 
-// Whether the theory accounts for every failure. One that's within the limits has to be higher than
-// each pass on some linked dial.
 fn Evidence.fits(self, theory: Theory) -> Bool {
-  @failures.all(failure => {
+  @tells_apart(theory, @passes, @failures.last_items(latest_to_compare))
+    and @tells_apart(theory, @passes.last_items(latest_to_compare), @failures)
+}
+
+// Whether each failure is over a limit, or else is higher than each pass on some linked dial.
+fn Evidence.tells_apart(self, theory: Theory, passes: [Point], failures: [Point]) -> Bool {
+  failures.all(failure => {
     @is_over_a_limit(failure, theory)
-      or @passes.all(pass => theory.linked.any(dial => failure[dial] > pass[dial]))
+      or passes.all(pass => theory.linked.any(dial => failure[dial] > pass[dial]))
   })
 }
 
