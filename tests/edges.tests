@@ -1,5 +1,5 @@
 // Counts the trials that whole searches take, on simple edges and on curved ones.
-import boundary { Dial, Mapper }
+import boundary { Conflict, Dial, Mapper, Verdict }
 import random
 
 // Each dial's levels count from 1.
@@ -147,4 +147,69 @@ fn product_of(levels: [Int]) -> Int {
   var product = 1
   for level in levels { product *= level }
   product
+}
+
+test "a product of 3 dials of 10 takes at most 151 trials, where it took 126 with no gambles" {
+  _ = finished([10, 10, 10], 151, s => product_of(s) <= 125)
+}
+
+test "a product of 4 dials of 10 takes at most 1,064 trials, and the first 30 settle nearly as much" {
+  var mapper = mapper_of([10, 10, 10, 10])
+  follow(edit mapper, 30, s => product_of(s) <= 625)
+  expect mapper.unknown_count() <= 5600
+  follow(edit mapper, 1064 - 30, s => product_of(s) <= 625)
+  expect mapper.unknown_count() == 0
+}
+
+// The demo's broker.
+fn broker() -> Mapper<Int> {
+  Mapper.new([
+    Dial { name: "users", levels: [10, 50, 100, 500, 1000, 2000, 5000, 10_000] },
+    Dial { name: "message KB", levels: [1, 4, 16, 64, 256, 1024] },
+    Dial { name: "batch length", levels: [1, 10, 100, 1000] },
+  ])
+}
+
+fn broker_holds(setting: [Int]) -> Bool { setting[0] <= 2000 and product_of(setting) <= 500_000 }
+
+test "the demo's broker takes at most 51 trials" {
+  var mapper = broker()
+  follow(edit mapper, 51, broker_holds)
+  expect mapper.next_trial() is none
+}
+
+// Runs a search, and then checks that nothing but its trials decided what was proposed.
+fn expect_repeatable(blank: Mapper<Int>, passes: fn([Int]) -> Bool) {
+  var first = copy blank, noisy = copy blank
+  follow(edit first, 1000, passes)
+  trials = first.trials()
+  for trial in trials {
+    expect noisy.next_trial() == trial.setting
+    noisy.record(trial.setting, trial.verdict)
+    noisy.record(trial.setting, trial.verdict)
+    opposite = if trial.verdict is :passed { Verdict.failed } else { Verdict.passed }
+    expect noisy.record(trial.setting, opposite) fails Conflict { .. }
+    expect noisy.record([], trial.verdict) fails :wrong_size(..)
+
+    // An odd number of repeats at one turn, and an even number at the next.
+    if trial.number % 2 == 0 { noisy.record(trials[0].setting, trials[0].verdict) }
+  }
+
+  expect noisy.next_trial() is none
+
+  for stop in 0..=trials.size {
+    var resumed = copy blank
+    for trial in trials[..stop] { resumed.record(trial.setting, trial.verdict) }
+    follow(edit resumed, 1000, passes)
+    expect resumed.trials() == trials
+  }
+}
+
+test "repeating a verdict, having one rejected, or resuming doesn't change the broker's proposals" {
+  expect_repeatable(broker(), broker_holds)
+}
+
+test "nor does it change those of a search that wins and loses many gambles" {
+  expect_repeatable(mapper_of([10, 10, 10, 10]), s => s[0] <= 7 and s[1] <= 3 and s[3] <= 5)
+  expect_repeatable(mapper_of([8, 8, 8, 8]), s => s[1] * s[3] <= 20)
 }

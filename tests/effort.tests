@@ -1,6 +1,9 @@
 // Checks that trials aren't wasted, on pretend systems with edges of several shapes.
 import boundary { Dial, Mapper, Verdict }
 import random
+import ../search/choice
+import ../search/grid { Region, Span }
+import ../search/knowledge { Knowledge, Trial }
 
 type System = additive | multiplied | bottleneck | spherical
 
@@ -79,6 +82,60 @@ test "whole searches take at most a tenth more trials than if every setting were
   }
 
   expect 10 * trial_count <= 11 * exhaustive_count
+}
+
+// How many settings are settled after each trial of a search that never gambles.
+fn progress_without_gambles(system: System, sizes: [Int], limit: F64, budget: Int) -> List<Int> {
+  whole = Region { spans: sizes.map(size => Span { low: 0, high: size - 1 }) }
+  var known = Knowledge.new(whole), settled = List<Int>()
+  while settled.size < budget and choice.next_point(known.unknown) is some(point) {
+    verdict = system.verdict(point.map(position => position + 1), sizes, limit)
+    known.record(Trial { point, verdict })
+    settled.push(whole.size() - known.unknown_count())
+  }
+
+  settled
+}
+
+fn progress(system: System, sizes: [Int], limit: F64, budget: Int) -> List<Int> {
+  var mapper = mapper_of(sizes), settled = List<Int>()
+  setting_count = mapper.unknown_count()
+  while settled.size < budget and mapper.next_trial() is some(setting) {
+    mapper.record(setting, system.verdict(setting, sizes, limit))
+    settled.push(setting_count - mapper.unknown_count())
+  }
+
+  settled
+}
+
+const curved: List<System> = [:additive, :multiplied, :spherical]
+const curved_shapes: List<List<Int>> = [[40, 40], [10, 10, 10], [20, 4, 9], [6, 6, 6, 6]]
+
+// Even one gamble sends the ordinary proposals down another path, which can be longer or shorter.
+// The worst here takes 43 trials for 35, and only 3 of those are gambles.
+test "on a curved edge, gambles add about a fifth to the trials at worst, and a twentieth overall" {
+  sizes = curved_shapes[each(0..curved_shapes.size)]
+  var total = 0, total_without = 0
+  for system in curved {
+    for limit in [0.3, 0.45, 0.6, 0.75, 0.9] {
+      count = progress(system, sizes, limit, 10_000).size
+      without = progress_without_gambles(system, sizes, limit, 10_000).size
+      expect 4 * count <= 5 * without
+      (total, total_without) = (total + count, total_without + without)
+    }
+  }
+
+  expect 20 * total <= 21 * total_without
+}
+
+const wide_shapes: List<List<Int>> = [[1000, 1000], [50, 50, 50, 50], [8, 8, 8, 8, 8, 8]]
+
+test "a search of a curved edge that stops at any point has settled nearly as much as with no gambles" {
+  set_time_limit(120s)
+  (sizes, system) = (wide_shapes[each(0..wide_shapes.size)], curved[each(0..curved.size)])
+  limit = each(0.3, 0.6, 0.9)
+  without = progress_without_gambles(system, sizes, limit, 50)
+  for at, settled in progress(system, sizes, limit, 50) { expect 5 * settled >= 4 * without[at] }
 }
 
 test "a hundred trials settle most of a trillion settings" {
