@@ -118,12 +118,14 @@ pub fn Mapper.record(edit self, setting: [Level], verdict: Verdict)
   claim if (old self).may_gamble() and (old self).is_unknown(setting) { not @may_gamble() }
 
   trial = knowledge.Trial { point: @panel.point_of(setting), verdict }
-  is_new = @known.verdict_at(trial.point) is none
+
+  // A trial that settles something new can't be rejected, and no other may change the proposal.
+  can_bet = @known.verdict_at(trial.point) is none and @gambler.end_turn(trial, @known)
   @known.record(trial) catch contradiction {
     fail Conflict { earlier: @trial_at(contradiction.earlier) }
   }
 
-  if is_new { @gambler.learn(trial, @known) }
+  if can_bet { @gambler.place_bets(@known) }
 }
 
 // The verdict that follows from the trials so far, or none if the setting is still unknown.

@@ -16,7 +16,7 @@ const max_rounds = 4
 
 // Ruling out a much better point takes time in the square of the number of regions. With this many
 // unknown points, that's about a millisecond. README.md promises it for this many.
-const few_points = 500
+pub const few_points = 500
 
 // How many unknown points a trial would settle, counting its own.
 data Gain { if_passed: Int = 0, if_failed: Int = 0 }

@@ -57,17 +57,23 @@ pub fn Gambler.next_point(self, known: Knowledge) -> Point? {
   best
 }
 
-// Takes in a trial that has just settled something new.
-pub fn Gambler.learn(edit self, trial: Trial, known: Knowledge) {
-  // Two turns in a row never have bets.
-  claim (old @bets).is_empty() or @bets.is_empty()
+// Takes in a trial that's about to settle something new, and returns whether the next turn can have
+// bets.
+pub fn Gambler.end_turn(edit self, trial: Trial, before: Knowledge) -> Bool {
+  claim @bets.is_empty()
+  claim if result { (old @bets).is_empty() }
 
-  @credit = min(@credit + 1 + if @bets.has(trial) { payout } else { 0 }, most_credit)
-  if not @bets.is_empty() {
-    @bets.clear()
-  } else if @credit >= stake {
-    // The stake is spent even if no bet is found or run, so that importing trials seldom looks.
-    @credit -= stake
-    @bets = guesses.from(known)
-  }
+  bets = replace(edit @bets, [])
+  @credit = min(@credit + 1 + if bets.has(trial) { payout } else { 0 }, most_credit)
+  if not bets.is_empty() or @credit < stake { return false }
+
+  // The stake is spent even if no gamble comes of it, so that an import seldom does any more work.
+  @credit -= stake
+
+  // A caller's own trial mustn't stand in for the ordinary proposal between two gambles. With more
+  // points unknown there's no bound to keep, and asking would make resuming several times as slow.
+  proof knowledge.unknown_adds_up(before)
+  before.unknown_count() > choice.few_points or choice.next_point(before.unknown) == trial.point
 }
+
+pub fn Gambler.place_bets(edit self, known: Knowledge) { @bets = guesses.from(known) }

@@ -127,6 +127,13 @@ fn Survey.worst_share(edit self, trial_count: Int, passes: fn([Int]) -> Bool) ->
   worst
 }
 
+fn Survey.some_unknown(self, edit coin: random.Rng) -> List<Int> {
+  loop {
+    setting = @sizes.map(size => Int(coin.below(size)))
+    if @is_unknown[@number_of(setting)] { return setting }
+  }
+}
+
 fn toss(edit coin: random.Rng) -> Verdict {
   if coin.chance(0.5) { :passed } else { :failed }
 }
@@ -245,10 +252,14 @@ fn Edge.passes(self, setting: [Int], sizes: [Int], limit: F64) -> Bool {
   }
 }
 
+// When the caller records a trial of their own, relative to each proposal's verdict.
+type OwnTrials = not_at_all | before_it | after_it
+
 // This holds whichever of the proposals the mapper takes to be gambles.
 test "with 500 or fewer unknown, one of any two proposals in a row is sure to settle half of the most" (
   seed: u16,
   edge: Edge,
+  own_trials: OwnTrials,
 ) {
   set_time_limit(120s)
   var coin = random.new(seed)
@@ -262,8 +273,18 @@ test "with 500 or fewer unknown, one of any two proposals in a row is sure to se
     is_risky = count <= 500 and gains.any(gain => gain > 2 * gains[survey.number_of(setting)])
     expect not (was_risky and is_risky)
     was_risky = is_risky
-    passes = edge.passes(setting[..used], sizes[..used], limit)
-    survey.record(setting, if passes { :passed } else { :failed })
+
+    own = survey.some_unknown(edit coin)
+    tried = match own_trials {
+      :not_at_all => [setting][..]
+      :before_it => [own, setting][..]
+      :after_it => [setting, own][..]
+    }
+
+    for one in tried {
+      passes = edge.passes(one[..used], sizes[..used], limit)
+      survey.record(one, if passes { :passed } else { :failed })
+    }
   }
 }
 
