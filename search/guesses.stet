@@ -1,7 +1,7 @@
 // Guesses at verdicts, by supposing that the edge is as simple as the trials so far allow.
 //
 // A wrong guess only costs a trial, since nothing is settled until a real verdict is recorded.
-import ./grid { Point, Position, Region }
+import ./grid { Point, Region }
 import ./knowledge { Knowledge, Trial, Verdict }
 
 // Each guess is weighed against all the unknown regions, so this keeps a proposal quick.
@@ -24,6 +24,8 @@ type Evidence {
   // most.
   dials: List<Size>,
 }
+  claim @has_points(@passes) and @has_points(@failures) and @cleared.size == @whole.spans.size
+  claim @has_dials(@dials)
 
 // An account of the failures. Any dial that it doesn't name is taken to make no difference.
 data Theory {
@@ -49,20 +51,19 @@ pub fn from(known: Knowledge) -> List<Trial> {
   if failures.is_empty() { return [Trial { point: whole.highest(), verdict: :passed }] }
   if passes.is_empty() { return [Trial { point: whole.lowest(), verdict: :failed }] }
 
-  var cleared = whole.lowest()
-  for pass in passes {
-    cleared = List.filled_by(pass.size, dial => max(cleared[dial], pass[dial]))
-  }
-
   // A dial's effect is how much further it's turned in the average failure than in the average
   // pass.
-  dials.sort_by(dial => {
-    (mean_position(failures, dial) - mean_position(passes, dial)) / F64(whole.spans[dial].size())
+  var effects = dials.map(dial => {
+    further = mean_position(failures, dial) - mean_position(passes, dial)
+    (further / F64(whole.spans[dial].size()), dial)
   })
 
-  evidence = Evidence { whole, passes, failures, cleared, dials }
+  effects.sort_with((a, b) => a.0 < b.0)
+  ranked = effects.map(((_, dial)) => dial)
+  cleared = highest_positions(passes, whole.spans.size)
+  evidence = Evidence { whole, passes, failures, cleared, dials: ranked }
   theory = evidence.simplest_theory()
-  if theory.linked.size == evidence.dials.size { return [] }
+  if theory.linked.size == dials.size { return [] }
 
   // The latest trials are the likeliest to have left something large to settle.
   var guesses = List<Trial>()
@@ -80,10 +81,28 @@ pub fn from(known: Knowledge) -> List<Trial> {
 }
 
 fn points_with(verdict: Verdict, trials: [Trial]) -> List<Point> {
+  claim every point in result {
+    any trial in trials { trial.point == point }
+  }
+
   trials.filter(trial => trial.verdict == verdict).map(trial => trial.point)
 }
 
+fn highest_positions(points: [Point], dial_count: Size) -> Point {
+  proved require every point in points { point.size == dial_count }
+  claim result.size == dial_count
+
+  var highest: Point = List.filled(dial_count, 0)
+  for point in points {
+    for dial, position in point { highest[dial] = max(highest[dial], position) }
+  }
+
+  highest
+}
+
 fn mean_position(points: [Point], dial: Size) -> F64 {
+  proved require every point in points { dial < point.size }
+
   var total = 0.0
   for point in points { total += F64(point[dial]) }
   total / F64(points.size)
@@ -92,8 +111,12 @@ fn mean_position(points: [Point], dial: Size) -> F64 {
 // Begins with every dial linked, which fits any trials, and simplifies that a dial at a time. Those
 // with the least effect get the first chance to go.
 fn Evidence.simplest_theory(self) -> Theory {
+  claim @has_theory(result)
+
   var theory = Theory { limited: [], linked: @dials }
   for dial in @dials {
+    invariant @has_theory(theory)
+
     simpler = Theory {
       limited: theory.limited + [dial],
       linked: theory.linked.filter(other => other != dial),
@@ -103,6 +126,8 @@ fn Evidence.simplest_theory(self) -> Theory {
   }
 
   for dial in copy theory.limited {
+    invariant @has_theory(theory)
+
     simpler = Theory { ..theory, limited: theory.limited.filter(other => other != dial) }
     if @fits(simpler) { theory = simpler }
   }
@@ -111,12 +136,16 @@ fn Evidence.simplest_theory(self) -> Theory {
 }
 
 fn Evidence.fits(self, theory: Theory) -> Bool {
+  proved require @has_theory(theory)
+
   @tells_apart(theory, @passes, @failures.last_items(latest_to_compare))
     and @tells_apart(theory, @passes.last_items(latest_to_compare), @failures)
 }
 
 // Whether each failure is over a limit, or else is higher than each pass on some linked dial.
 fn Evidence.tells_apart(self, theory: Theory, passes: [Point], failures: [Point]) -> Bool {
+  proved require @has_theory(theory) and @has_points(passes) and @has_points(failures)
+
   failures.all(failure => {
     @is_over_a_limit(failure, theory)
       or passes.all(pass => theory.linked.any(dial => failure[dial] > pass[dial]))
@@ -124,6 +153,8 @@ fn Evidence.tells_apart(self, theory: Theory, passes: [Point], failures: [Point]
 }
 
 fn Evidence.is_over_a_limit(self, failure: Point, theory: Theory) -> Bool {
+  proved require @has_theory(theory) and failure.size == @whole.spans.size
+
   theory.limited.any(dial => failure[dial] > @cleared[dial])
 }
 
@@ -131,6 +162,8 @@ fn Evidence.is_over_a_limit(self, failure: Point, theory: Theory) -> Bool {
 // passed, or at the top if it should make no difference. Only half of those go there at once, so
 // that a loss helps to tell which of them matters after all.
 fn Evidence.raised(self, pass: Point, theory: Theory) -> Point {
+  proved require @has_theory(theory) and pass.size == @whole.spans.size
+
   var point = copy @cleared
   for dial in theory.linked { point[dial] = pass[dial] }
 
@@ -146,6 +179,8 @@ fn Evidence.raised(self, pass: Point, theory: Theory) -> Point {
 
 // A point that should fail as this one did. All but the dials to blame are at the bottom.
 fn Evidence.lowered(self, failure: Point, theory: Theory) -> Point {
+  proved require @has_theory(theory) and failure.size == @whole.spans.size
+
   blamed = if @is_over_a_limit(failure, theory) { @main_suspects(failure) } else { theory.linked }
   var point = @whole.lowest()
   for dial in blamed { point[dial] = failure[dial] }
@@ -155,9 +190,25 @@ fn Evidence.lowered(self, failure: Point, theory: Theory) -> Point {
 // Any dial that's higher than has ever passed could be over its limit. These are the half that are
 // furthest beyond, so that either verdict on them narrows it down.
 fn Evidence.main_suspects(self, failure: Point) -> List<Size> {
-  suspects = @dials
-    .filter(dial => failure[dial] > @cleared[dial])
-    .sorted_by(dial => failure[dial] - @cleared[dial])
+  proved require failure.size == @whole.spans.size
+  claim @has_dials(result)
 
-  copy suspects.last_items(max(suspects.size / 2, 1))
+  var suspects = @dials.map(dial => (failure[dial] - @cleared[dial], dial))
+  suspects.retain(((excess, _)) => excess > 0)
+  suspects.sort_by_int(((excess, _)) => excess)
+  suspects.last_items(max(suspects.size / 2, 1)).map(((_, dial)) => dial)
+}
+
+// These say that no index is out of range.
+
+spec fn Evidence.has_points(self, points: [Point]) -> Bool {
+  every point in points { point.size == @whole.spans.size }
+}
+
+spec fn Evidence.has_dials(self, dials: [Size]) -> Bool {
+  every dial in dials { dial < @whole.spans.size }
+}
+
+spec fn Evidence.has_theory(self, theory: Theory) -> Bool {
+  @has_dials(theory.limited) and @has_dials(theory.linked)
 }
