@@ -67,13 +67,17 @@ pub fn Mapper.next_trial(self) -> List<Level>? {
 
   // When few settings are left, none is sure to settle more than twice as many as the proposal,
   // unless it's a turn to gamble.
-  claim if result is some(setting) and not @may_gamble() and @known.open_points().size <= 500 {
+  claim if result is some(setting) and not @may_gamble() { @meets_bound(setting) }
+
+  // Even a gamble meets that bound with one of its verdicts.
+  claim if result is some(setting) and @known.open_points().size <= 500 {
     every other: List<Level> {
-      if @is_unknown(other) { @sure_to_settle(other) <= 2 * @sure_to_settle(setting) }
+      if @is_unknown(other) { @sure_to_settle(other) <= 2 * @could_settle(setting) }
     }
   }
 
-  point = try @gambler.next_point(@known)
+  proof knowledge.unknown_adds_up(@known)
+  point = try @gambler.next_point(@known.unknown)
   proposal = @panel.setting_at(point)
   proof half_as_good_in_settings(self, proposal)
   proposal
@@ -113,6 +117,11 @@ pub fn Mapper.record(edit self, setting: [Level], verdict: Verdict)
   }
 
   claim identical(@panel, old @panel)
+
+  // All that a proposal is made from stays as it was, unless something new is settled.
+  claim if not (old self).is_unknown(setting) {
+    identical(@gambler, old @gambler) and identical(@known.unknown, old @known.unknown)
+  }
 
   // A turn to gamble ends when something is settled, and the next turn isn't one.
   claim if (old self).may_gamble() and (old self).is_unknown(setting) { not @may_gamble() }
@@ -242,12 +251,28 @@ spec fn Mapper.is_unknown(self, setting: [Level]) -> Bool {
   @panel.has_setting(setting) and not is_settled(@known.trials, @panel.locate(setting))
 }
 
+// With 500 or fewer settings unknown, none is sure to settle more than twice as many as this one.
+internal spec fn Mapper.meets_bound(self, setting: [Level]) -> Bool {
+  @known.open_points().size > 500 or every other: List<Level> {
+    if @is_unknown(other) { @sure_to_settle(other) <= 2 * @sure_to_settle(setting) }
+  }
+}
+
 spec fn Mapper.may_gamble(self) -> Bool { not @gambler.bets.is_empty() }
 
 // How many unknown settings a trial would settle, with whichever verdict settles fewer.
 spec fn Mapper.sure_to_settle(self, setting: [Level]) -> Int {
   tried = @panel.locate(setting)
   min(
+    @known.open_points().count(point => knowledge.carries_over(:passed, tried, point)),
+    @known.open_points().count(point => knowledge.carries_over(:failed, tried, point)),
+  )
+}
+
+// The same, with whichever verdict settles more.
+spec fn Mapper.could_settle(self, setting: [Level]) -> Int {
+  tried = @panel.locate(setting)
+  max(
     @known.open_points().count(point => knowledge.carries_over(:passed, tried, point)),
     @known.open_points().count(point => knowledge.carries_over(:failed, tried, point)),
   )
@@ -306,12 +331,33 @@ proof fn half_as_good_in_settings<Level: Key + Copy + Owned>(
     point: grid.Point = mapper.panel.locate(other)
     prove grid.lies_in(point, mapper.known.whole)
   }
+
+  claim every other: List<Level> {
+    if mapper.is_unknown(other)
+        and choice.could_be_half_as_good(mapper.panel.locate(proposal), mapper.known.unknown) {
+      mapper.sure_to_settle(other) <= 2 * mapper.could_settle(proposal)
+    }
+  } by {
+    best_gains_agree(mapper, proposal)
+    sure_gains_agree(mapper, other)
+    point: grid.Point = mapper.panel.locate(other)
+    prove grid.lies_in(point, mapper.known.whole)
+  }
 }
 
 proof fn sure_gains_agree<Level: Key + Copy + Owned>(mapper: Mapper<Level>, setting: List<Level>) {
   require mapper.panel.has_setting(setting)
   claim mapper.sure_to_settle(setting)
     == choice.least_reach(mapper.known.unknown, mapper.panel.locate(setting))
+
+  knowledge.reach_adds_up(mapper.known, :below, mapper.panel.locate(setting))
+  knowledge.reach_adds_up(mapper.known, :above, mapper.panel.locate(setting))
+}
+
+proof fn best_gains_agree<Level: Key + Copy + Owned>(mapper: Mapper<Level>, setting: List<Level>) {
+  require mapper.panel.has_setting(setting)
+  claim mapper.could_settle(setting)
+    == choice.most_reach(mapper.known.unknown, mapper.panel.locate(setting))
 
   knowledge.reach_adds_up(mapper.known, :below, mapper.panel.locate(setting))
   knowledge.reach_adds_up(mapper.known, :above, mapper.panel.locate(setting))

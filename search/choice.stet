@@ -270,7 +270,7 @@ fn best_position(sections: [Section], start: Position) -> Position {
 }
 
 // Whether the regions are on the same dials, and have few enough points that no count overflows.
-spec fn is_searchable(unknown: [Region], dial_count: Int) -> Bool {
+pub spec fn is_searchable(unknown: [Region], dial_count: Int) -> Bool {
   dial_count > 0
     and grid.all_have_dials(unknown, dial_count)
     and total_volume(unknown) <= Int.max_value()
@@ -281,10 +281,23 @@ pub spec fn least_reach(unknown: [Region], point: [Int]) -> Int {
   min(grid.reach(unknown, :below, point), grid.reach(unknown, :above, point))
 }
 
+pub spec fn most_reach(unknown: [Region], point: [Int]) -> Int {
+  max(grid.reach(unknown, :below, point), grid.reach(unknown, :above, point))
+}
+
 pub spec fn is_half_as_good(point: [Int], unknown: [Region]) -> Bool {
   every other: Point {
     if times_covered(unknown, other) > 0 {
       least_reach(unknown, other) <= 2 * least_reach(unknown, point)
+    }
+  }
+}
+
+// Whether one verdict or the other would settle half of what any unknown point is sure to.
+pub spec fn could_be_half_as_good(point: [Int], unknown: [Region]) -> Bool {
+  every other: Point {
+    if times_covered(unknown, other) > 0 {
+      least_reach(unknown, other) <= 2 * most_reach(unknown, point)
     }
   }
 }

@@ -4,7 +4,7 @@
 // Gambles are paid for in credit, which trials earn slowly and wins earn quickly. So they take
 // every other turn while they find a simple edge, and waste few trials on a curved one.
 import ./choice
-import ./grid { Point, times_covered }
+import ./grid { Point, Region, times_covered, total_volume }
 import ./guesses
 import ./knowledge { Knowledge, Trial }
 
@@ -31,24 +31,34 @@ pub fn Gambler.new() -> Gambler { Gambler { credit: 1, bets: [] } }
 
 // Returns an unknown point, or none if there isn't one. It's the bet that would settle the most if
 // it were won, unless the ordinary choice is sure to settle as much.
-pub fn Gambler.next_point(self, known: Knowledge) -> Point? {
-  claim (result is none) == known.unknown.is_empty()
-  claim if result is some(point) { times_covered(known.unknown, point) > 0 }
-  claim if result is some(point) and @bets.is_empty() and known.open_points().size <= 500 {
-    choice.is_half_as_good(point, known.unknown)
+pub fn Gambler.next_point(self, unknown: [Region]) -> Point? {
+  proved require unknown.is_empty() or choice.is_searchable(unknown, unknown[0].spans.size)
+  claim (result is none) == unknown.is_empty()
+  claim if result is some(point) { times_covered(unknown, point) > 0 }
+  claim if result is some(point)
+      and @bets.is_empty()
+      and total_volume(unknown) <= choice.few_points {
+    choice.is_half_as_good(point, unknown)
   }
 
-  proof knowledge.unknown_adds_up(known)
-  var best = try choice.next_point(known.unknown)
+  claim if result is some(point) and total_volume(unknown) <= choice.few_points {
+    choice.could_be_half_as_good(point, unknown)
+  }
+
+  var best = try choice.next_point(unknown)
   if @bets.is_empty() { return best }
 
-  var to_beat = choice.sure_gain(best, known.unknown)
+  var to_beat = choice.sure_gain(best, unknown)
+  spec sure = to_beat
   for bet in @bets {
+    invariant times_covered(unknown, best) > 0
+    invariant sure <= to_beat <= choice.most_reach(unknown, best)
+
     // With this test, no slip in the guesses could propose a settled point.
-    if not known.unknown.any(region => region.has(bet.point)) { continue }
+    if not unknown.any(region => region.has(bet.point)) { continue }
     gain = match bet.verdict {
-      :passed => choice.gain_if_passed(bet.point, known.unknown)
-      :failed => choice.gain_if_failed(bet.point, known.unknown)
+      :passed => choice.gain_if_passed(bet.point, unknown)
+      :failed => choice.gain_if_failed(bet.point, unknown)
     }
 
     if gain > to_beat { (best, to_beat) = (bet.point, gain) }

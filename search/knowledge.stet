@@ -117,6 +117,7 @@ pub fn Knowledge.record(edit self, take trial: Trial) fails Contradiction {
 
   claim if fails { identical(self, old self) } else { @trials == old @trials + [old trial] }
   claim @whole == old @whole
+  claim if is_settled(old @trials, (old trial).point) { identical(@unknown, old @unknown) }
 
   conflict = @trials.find_where(each => each.verdict != trial.verdict and each.settles(trial.point))
   if conflict is some(earlier) { fail Contradiction { earlier } }

@@ -1,0 +1,25 @@
+// Rules about several calls, each on a function that makes them. This file is only here for its
+// proofs, and the package's users can't import it.
+import ./boundary { Mapper, Verdict }
+
+// Of any two proposals in a row, at least one is sure to settle half as many as the best setting at
+// that moment, if 500 or fewer are unknown.
+pub fn follow_two_proposals(edit mapper: Mapper<Int>, verdict: Verdict) -> ProofOnly<Bool> {
+  claim succeeds and result
+
+  first = mapper.next_trial() else return proof_only(true)
+  spec first_met_bound = mapper.meets_bound(first)
+  mapper.record(first, verdict)
+  second = mapper.next_trial() else return proof_only(true)
+  proof_only(first_met_bound or mapper.meets_bound(second))
+}
+
+// A verdict that's rejected, or that settles nothing new, doesn't change the proposal.
+pub fn record_nothing_new(edit mapper: Mapper<Int>, setting: [Int], verdict: Verdict) -> Bool {
+  claim result
+
+  is_new = (mapper.verdict_of(setting) is none) catch _ { false }
+  proposal = mapper.next_trial()
+  mapper.record(setting, verdict) catch _ {}
+  is_new or mapper.next_trial() == proposal
+}
