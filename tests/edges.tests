@@ -213,3 +213,14 @@ test "nor does it change those of a search that wins and loses many gambles" {
   expect_repeatable(mapper_of([10, 10, 10, 10]), s => s[0] <= 7 and s[1] <= 3 and s[3] <= 5)
   expect_repeatable(mapper_of([8, 8, 8, 8]), s => s[1] * s[3] <= 20)
 }
+
+test "a simple edge is found as quickly after earlier results are brought in" {
+  var mapper = mapper_of(List.filled(5, 8)), coin = random.new(u16(each(0..5)))
+  for _ in 0..each(1, 10, 100) {
+    setting = List.filled_by(5, _ => 1 + coin.below(8))
+    mapper.record(setting, if setting[2] <= 4 { :passed } else { :failed })
+  }
+
+  follow(edit mapper, 35, setting => setting[2] <= 4)
+  expect mapper.unknown_count() == 0
+}
