@@ -66,8 +66,8 @@ pub fn Mapper.next_trial(self) -> List<Level>? {
   }
 
   // When few settings are left, none is sure to settle more than twice as many as the proposal,
-  // unless it's a turn to gamble.
-  claim if result is some(setting) and not @may_gamble() { @meets_bound(setting) }
+  // unless it's a gamble.
+  claim if result is some(setting) and not @is_gamble(setting) { @meets_bound(setting) }
 
   // Even a gamble meets that bound with one of its verdicts.
   claim if result is some(setting) and @known.open_points().size <= 500 {
@@ -256,6 +256,10 @@ internal spec fn Mapper.meets_bound(self, setting: [Level]) -> Bool {
   @known.open_points().size > 500 or every other: List<Level> {
     if @is_unknown(other) { @sure_to_settle(other) <= 2 * @sure_to_settle(setting) }
   }
+}
+
+internal spec fn Mapper.is_gamble(self, setting: [Level]) -> Bool {
+  @gambler.has_bet_on(@panel.locate(setting))
 }
 
 spec fn Mapper.may_gamble(self) -> Bool { not @gambler.bets.is_empty() }

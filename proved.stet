@@ -2,16 +2,20 @@
 // proofs, and the package's users can't import it.
 import ./boundary { Mapper, Verdict }
 
-// Of any two proposals in a row, at least one is sure to settle half as many as the best setting at
-// that moment, if 500 or fewer are unknown.
+// Two gambles never come in a row. So of any two proposals, at least one is sure to settle half as
+// many as the best setting at that moment, if 500 or fewer are unknown.
 pub fn follow_two_proposals(edit mapper: Mapper<Int>, verdict: Verdict) -> ProofOnly<Bool> {
   claim succeeds and result
 
   first = mapper.next_trial() else return proof_only(true)
+  spec first_was_gamble = mapper.is_gamble(first)
   spec first_met_bound = mapper.meets_bound(first)
   mapper.record(first, verdict)
   second = mapper.next_trial() else return proof_only(true)
-  proof_only(first_met_bound or mapper.meets_bound(second))
+  proof_only(
+    not (first_was_gamble and mapper.is_gamble(second))
+      and (first_met_bound or mapper.meets_bound(second)),
+  )
 }
 
 // A verdict that's rejected, or that settles nothing new, doesn't change the proposal.

@@ -36,7 +36,7 @@ pub fn Gambler.next_point(self, unknown: [Region]) -> Point? {
   claim (result is none) == unknown.is_empty()
   claim if result is some(point) { times_covered(unknown, point) > 0 }
   claim if result is some(point)
-      and @bets.is_empty()
+      and not @has_bet_on(point)
       and total_volume(unknown) <= choice.few_points {
     choice.is_half_as_good(point, unknown)
   }
@@ -49,9 +49,11 @@ pub fn Gambler.next_point(self, unknown: [Region]) -> Point? {
   if @bets.is_empty() { return best }
 
   var to_beat = choice.sure_gain(best, unknown)
+  spec ordinary = best
   spec sure = to_beat
   for bet in @bets {
     invariant times_covered(unknown, best) > 0
+    invariant best == ordinary or @has_bet_on(best)
     invariant sure <= to_beat <= choice.most_reach(unknown, best)
 
     // With this test, no slip in the guesses could propose a settled point.
@@ -87,3 +89,7 @@ pub fn Gambler.end_turn(edit self, trial: Trial, before: Knowledge) -> Bool {
 }
 
 pub fn Gambler.place_bets(edit self, known: Knowledge) { @bets = guesses.from(known) }
+
+pub spec fn Gambler.has_bet_on(self, point: [Int]) -> Bool {
+  any bet in @bets { bet.point == point }
+}
