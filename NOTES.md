@@ -1,7 +1,14 @@
 # Notes
 
 ## Open questions about the spec
-None.
+- **Does a trial of my own count as coming between two gambles?** With more than 500 settings
+  unknown it does, so if I record one after each proposal, I can be given gambles one after another
+  for as long as they pay off. Telling my trial from an ordinary proposal would make resuming a
+  large search several times as slow. With 500 or fewer it doesn't count, so rule 7's bound holds
+  anyway.
+- **Is "about a fifth more trials" a limit on every curved edge?** We take it as a limit on all but
+  a few. A gamble sends the later proposals down another path, so about one measured search in forty
+  goes over. As many do with only the one gamble that shows whether everything passes or fails.
 
 ## Rules that must always hold
 1. I'm never asked to run a trial whose verdict follows from my earlier trials.
@@ -24,8 +31,9 @@ None.
 - Any setting may be recorded, proposed or not.
 - A simple edge is found in few trials, with no hint from me: everything passes, everything fails,
   each dial has a limit of its own, or some dials make no difference.
-- A curved edge across all the dials takes at most about a fifth more trials than it would with no
+- A curved edge across all the dials may take about a fifth more trials than it would with no
   gambles, and a search that I stop early has settled nearly as much.
+- A gamble is only proposed if winning it would settle more than the ordinary proposal is sure to.
 - Where only one dial has several levels, a search takes no more trials than a binary search.
 - A verdict that agrees with what's already known is accepted. It's numbered and kept as a trial,
   and settles nothing new.

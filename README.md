@@ -55,11 +55,55 @@ declared the dials.
 To resume a search, save the trials and record them in a new mapper. If a conflict shows that the
 earlier trial was the faulty one, do the same and leave that one out.
 
+## Gambles
+An ordinary proposal settles much of what's left whichever way it goes. That's a slow way to find a
+simple edge, so some proposals are gambles. A gamble settles much if it goes the likelier way, and
+may settle little otherwise. For example, if the trials suggest that a dial makes no difference, a
+gamble takes a setting that passed and turns that dial to the top.
+
+You run and record a gamble like any other trial. Only real verdicts settle anything, so a wrong
+guess costs a trial and can't spoil the map. When you follow the proposals, two gambles never come
+in a row. The first can be the eighth trial, and at most one trial in eight is a gamble until one
+pays off. There are none if only one dial has several levels.
+
+These are whole searches, on levels that count from 1. bench/main.stet runs the first figure in each
+row.
+
+| Dials | A setting passes | Trials | With no gambles |
+|-|-|-:|-:|
+| 6 of 10 levels | always | 8 | 1,052 |
+| 6 of 10 levels | never | 8 | 1,063 |
+| 5 of 8 levels | if the third level is at most 4 | 12 (at most 32, for any dial and limit) | 329 |
+| 4 of 10 levels | at or below [7, 3, 9, 5] | 24 (at most 60, for any limits) | 207 |
+| 3 of 100 levels | at or below [70, 30, 90] | 40 | 550 |
+| 5 of 8 levels | if the second times the fourth is at most 20 | 30 (at most 46, for any pair) | 597 |
+| 4 of 10 levels | if the product of three is at most 125 | 270 | 552 |
+| 3 of 10 levels | if the product of all is at most 125 | 126 | 126 |
+| 4 of 10 levels | if the product of all is at most 625 | 898 | 887 |
+
+On a curved edge across all the dials, gambles make little difference on average. Of 832 searches on
+2 to 9 dials, 22 took over a fifth more trials than with no gambles, and the worst took 23 for 16.
+Those all had few levels or an edge near a corner. Stopped after 10, 30 or 60 trials, each search
+had settled at least 86% as much.
+
+Some simple edges are still slow:
+- **Failing takes every dial being high at once.** If a setting of 5 dials of 8 passes when any one
+  level is at most 4, the map has 6 settings, and takes 339 trials.
+- **Separate groups of dials each share a limit.** Two products of two dials each, on 4 dials of 8,
+  take 307 trials for a map of 46.
+- **A few dials share a curved edge, and the others make no difference.** That takes about twice
+  the trials that those few would alone, and some dozens more to find out which they are.
+  Two of 10 dials of 10 levels can take well over 100.
+
 ## What's proved
 - A setting whose verdict follows from earlier trials is never proposed, and proposals only stop
   when every setting is settled.
-- When 500 or fewer settings are unknown, a proposal is sure to settle at least half as many as any
-  other unknown setting is sure to. "Sure to" means whether it passes or fails.
+- When 500 or fewer settings are unknown, an ordinary proposal is sure to settle at least half as
+  many as any other unknown setting is sure to. "Sure to" means whether it passes or fails. A gamble
+  would settle that many with at least one of its verdicts.
+- If you record a proposal's verdict and ask again, at least one of the two proposals is ordinary,
+  and keeps that bound.
+- A verdict that's rejected, or that settles nothing new, doesn't change the proposal.
 - No listed passing setting lies at or below another on every dial, and the same goes for the
   failing ones. Each had a trial with that verdict, and every trial follows from a listed one.
 - Each unknown setting is in exactly one listed region, and no settled one is in any. A region's
@@ -79,24 +123,25 @@ the package's internal preconditions again for your type of level, which can tak
 first time.
 
 ## What's only tested
-- How good the proposals are while more than 500 settings are unknown. There's no floor then. In
-  the tests, on 2 to 12 dials, every proposal is sure to settle at least a quarter of what the best
+- How good the ordinary proposals are while more than 500 settings are unknown. There's no floor
+  then. In the tests, on 2 to 12 dials, each is sure to settle at least a quarter of what the best
   one would, and early ones average about three quarters. Longer searches on many dials do worse:
   on 12 dials of 3 levels, the average can be under a half, and the worst a seventh.
-- How many trials a whole search takes. One dial takes no more than a binary search. On small grids,
-  searches average at most a tenth more than weighing every unknown setting would.
+- How many trials a whole search takes, and so that gambles help and how often they're made. One
+  dial takes no more than a binary search. On small grids, searches average at most a tenth more
+  than weighing every unknown setting would.
+- That one of any two proposals in a row still keeps the bound if you also record trials of your own
+  between them.
 - That merging keeps the list of unknown regions short.
 - The order of the report's lists, its printed form, and which `DialError` or `SettingError` you get.
 - That a resumed search goes on in the same way, and levels of other types.
 
-tests/model.tests compares the mapper with a plain model that looks at every setting, and
-tests/proposals.tests compares each proposal with the best one.
+tests/model.tests compares the mapper with a plain model that looks at every setting,
+tests/proposals.tests compares each proposal with the best one, and tests/edges.tests counts the
+trials of whole searches.
 
 ## How far it scales
 No search can finish without trying every setting on the edge, so a large map takes many trials.
-A simple edge can take many too, since proposals never gamble on one verdict. If everything passes,
-it takes 35 trials to find that out on 3 dials of 10 levels, and about 1,000 on 6 dials. If you
-suspect that, try the highest setting yourself and record it.
 
 Give a search a budget, and read the report at any point. Settings are never listed one by one, but
 with many dials the unknown regions multiply as trials are added, and so do time and memory. These
@@ -105,8 +150,8 @@ are from bench/main.stet:
 | Dials | Trials | On the edge | Left unknown | Slowest proposal and record |
 |-|-:|-:|-:|-:|
 | 1 of 1,000,000 levels | 20 | 2 | none | under 1 ms |
-| 3 of 10 levels | 134 | 88 | none | under 1 ms |
-| 3 of 50 levels | 2,755 | 1,716 | none | a few ms |
-| 3 of 100,000 levels | stopped at 1,000 | 919 | 8% | about 10 ms |
-| 6 of 100 levels | stopped at 300 | 300 | 71% | about 600 ms |
-| 10 of 10 levels | stopped at 150 | 149 | 93% | about 400 ms |
+| 3 of 10 levels | 132 | 88 | none | under 1 ms |
+| 3 of 50 levels | 2,756 | 1,716 | none | a few ms |
+| 3 of 100,000 levels | stopped at 1,000 | 918 | 8% | about 10 ms |
+| 6 of 100 levels | stopped at 300 | 293 | 71% | about 600 ms |
+| 10 of 10 levels | stopped at 150 | 138 | 93% | about 400 ms |

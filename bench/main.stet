@@ -1,6 +1,17 @@
-// Times searches of several sizes, on a system that passes while the sum of its levels' squares is
-// under a limit.
+// Counts the trials that several kinds of edge take. Then times searches of several sizes, on a
+// system that passes while the sum of its levels' squares is under a limit.
 import boundary { Dial, Mapper }
+
+// Each dial's levels count from 1.
+fn count_trials(dial_count: Size, level_count: Size, edge: Str, passes: fn([Int]) -> Bool) {
+  levels = List.filled_by(level_count, level => level + 1)
+  var mapper = Mapper<Int>.new(List.filled_by(dial_count, n => Dial { name: "{n}", levels }))
+  while mapper.next_trial() is some(setting) {
+    mapper.record(setting, if passes(setting) { :passed } else { :failed })
+  }
+
+  Console.print("{dial_count} dials of {level_count} levels, {edge}: {mapper.trials().size} trials")
+}
 
 fn time_search(dial_count: Size, level_count: Size, budget: Int) {
   levels = List.filled_by(level_count, level => level)
@@ -28,6 +39,18 @@ fn time_search(dial_count: Size, level_count: Size, budget: Int) {
 }
 
 fn main() {
+  count_trials(6, 10, "all passing", _ => true)
+  count_trials(6, 10, "all failing", _ => false)
+  count_trials(5, 8, "one limit", s => s[2] <= 4)
+  count_trials(4, 10, "four limits", s => s[0] <= 7 and s[1] <= 3 and s[2] <= 9 and s[3] <= 5)
+  count_trials(3, 100, "three limits", s => s[0] <= 70 and s[1] <= 30 and s[2] <= 90)
+  count_trials(5, 8, "a product of two", s => s[1] * s[3] <= 20)
+  count_trials(4, 10, "a product of three", s => s[0] * s[1] * s[3] <= 125)
+  count_trials(3, 10, "a product of all", s => s[0] * s[1] * s[2] <= 125)
+  count_trials(4, 10, "a product of all", s => s[0] * s[1] * s[2] * s[3] <= 625)
+  count_trials(5, 8, "any one low", s => s.any(level => level <= 4))
+  count_trials(4, 8, "two products", s => s[0] * s[1] <= 20 and s[2] * s[3] <= 20)
+
   time_search(1, 1_000_000, 10_000)
   time_search(2, 1000, 10_000)
   time_search(3, 10, 10_000)
