@@ -331,6 +331,7 @@ proof fn half_as_good_in_settings<Level: Key + Copy + Owned>(
       mapper.sure_to_settle(other) <= 2 * mapper.sure_to_settle(proposal)
     }
   } by {
+    // This is where the two ways of counting meet.
     sure_gains_agree(mapper, other)
     point: grid.Point = mapper.panel.locate(other)
     prove grid.lies_in(point, mapper.known.whole)

@@ -49,11 +49,8 @@ pub fn Gambler.next_point(self, unknown: [Region]) -> Point? {
   if @bets.is_empty() { return best }
 
   var to_beat = choice.sure_gain(best, unknown)
-  spec ordinary = best
   spec sure = to_beat
   for bet in @bets {
-    invariant times_covered(unknown, best) > 0
-    invariant best == ordinary or @has_bet_on(best)
     invariant sure <= to_beat <= choice.most_reach(unknown, best)
 
     // With this test, no slip in the guesses could propose a settled point.

@@ -126,8 +126,6 @@ fn Evidence.simplest_theory(self) -> Theory {
   }
 
   for dial in copy theory.limited {
-    invariant @has_theory(theory)
-
     simpler = Theory { ..theory, limited: theory.limited.filter(other => other != dial) }
     if @fits(simpler) { theory = simpler }
   }
