@@ -1,16 +1,13 @@
 # Notes
 
 ## Open questions about the spec
-- **Does a trial of my own count as coming between two gambles?** With more than 500 settings
-  unknown it does, so if I record one after each proposal, I can be given gambles one after another
-  for as long as they pay off. Telling my trial from an ordinary proposal would make resuming a
-  large search several times as slow. With 500 or fewer it doesn't count, so rule 7's bound holds
-  anyway.
-- **Is "about a fifth more trials" a limit on every curved edge?** We take it as a limit on all but
-  a few. A gamble sends the later proposals down another path, so about one measured search in forty
-  goes over. As many do with only the one gamble that shows whether everything passes or fails.
+- **Should trials keep their numbers when I save and resume?** We take it that they needn't, since
+  resuming works as it did. The new mapper numbers the standing trials from 1 and has no withdrawn
+  ones, so rule 11 holds within one mapper.
 
 ## Rules that must always hold
+A trial *stands* until it's withdrawn. Rules 1 to 8 speak of standing trials only.
+
 1. I'm never asked to run a trial whose verdict follows from my earlier trials.
 2. I'm told that the search is over only when every setting is settled.
 3. No listed passing setting lies at or below another on every dial, and no listed failing one
@@ -22,17 +19,25 @@
    goes: with 500 or fewer settings unknown, no other is sure to settle more than twice as many.
    Any other proposal is a gamble, which settles much if it goes the likelier way.
 7. When I run each proposal and record its verdict, two gambles never come in a row. So with 500 or
-   fewer unknown, at least one of any two proposals in a row meets rule 6's bound.
+   fewer unknown, at least one of any two proposals in a row meets rule 6's bound. That isn't owed
+   across a withdrawal.
 8. The same dials and trials, in the same order, always give the same proposal. A verdict that's
    rejected, or that settles nothing new, doesn't change it.
+9. A withdrawn trial settles nothing and conflicts with nothing. The map and the proposal are those
+   that my standing trials alone would give.
+10. No check is due exactly when every settled setting's verdict follows from at least as many
+    standing trials as I asked for.
+11. A trial's number never changes, and is never given to another.
 
 ## Other rules
 - With more than 500 settings unknown, there's no floor on what a proposal is sure to settle.
 - Any setting may be recorded, proposed or not.
+- With more than 500 settings unknown, a trial of my own counts as coming between two gambles. With
+  500 or fewer it doesn't.
 - A simple edge is found in few trials, with no hint from me: everything passes, everything fails,
   each dial has a limit of its own, or some dials make no difference.
 - A curved edge across all the dials may take about a fifth more trials than it would with no
-  gambles, and a search that I stop early has settled nearly as much.
+  gambles, and a few take more than that. A search that I stop early has settled nearly as much.
 - A gamble is only proposed if winning it would settle more than the ordinary proposal is sure to.
 - Where only one dial has several levels, a search takes no more trials than a binary search.
 - A verdict that agrees with what's already known is accepted. It's numbered and kept as a trial,
@@ -41,3 +46,16 @@
 - Asking for a proposal doesn't reserve it, so only one trial is out at a time.
 - A report's lists are ordered by the first dial's levels, then the second's, and so on. How the
   unknown settings are split into regions depends on the order of the trials.
+- After a withdrawal, a trial that the withdrawn one hid can be listed again, and a finished search
+  can reopen. Verdicts that were rejected don't come back.
+- A withdrawal fails, and changes nothing, if a number was never given or is already withdrawn. I'm
+  told the first such number that I gave, and which of the two it is. A number repeated in one call
+  counts once, and an empty call does nothing.
+- The package never withdraws a trial by itself.
+- A setting's backing is how many standing trials its verdict follows from, and 0 if it's unknown.
+- The checks that are due are the highest passing and lowest failing settings whose backing is under
+  the number of runs that I want. The largest stake comes first, and ties go by the first dial's
+  levels, then the second's, and so on, whatever the verdict.
+- A check's stake is how many settings would become unknown if every trial of its setting were
+  withdrawn.
+- A check isn't a proposal, and asking for checks or backing changes nothing.
