@@ -10,6 +10,7 @@ must not panic
 must terminate
 
 import ./dials { Panel }
+import ./ledger { Ledger }
 import ./report
 import ./search/choice
 import ./search/counting { is_between, points_in }
@@ -20,11 +21,12 @@ import ./search/knowledge { Knowledge, follows, is_settled }
 pub type Dial<Level: Key + Copy + Owned> = dials.Dial<Level>
 pub type DialError = dials.DialError
 pub type SettingError = dials.SettingError
+pub type WithdrawalError = ledger.WithdrawalError
 pub type Report<Level: Key + Copy + Owned> = report.Report<Level>
 pub type Region<Level: Key + Copy + Owned> = report.Region<Level>
 pub type Verdict = knowledge.Verdict
 
-// Trials are numbered from 1, in the order they were recorded.
+// Trials are numbered from 1, in the order they were recorded. A trial stands until it's withdrawn.
 pub data Trial<Level: Key + Copy + Owned> { number: Int, setting: List<Level>, verdict: Verdict }
 
 // A verdict was rejected, because the opposite one follows from this trial.
@@ -39,23 +41,35 @@ Conflict<Level: Key + Copy + Owned + Shown> is Shown {
 
 pub type Mapper<Level: Key + Copy + Owned> {
   panel: Panel<Level>,
+  ledger: Ledger,
+
+  // These two have only seen the standing trials.
   known: Knowledge,
   gambler: Gambler,
 }
   claim @panel.spans_exactly(@known.whole)
+  claim every entry in @ledger.entries { @panel.has_point(entry.trial.point) }
+
+  // A withdrawn trial settles nothing and conflicts with nothing.
+  claim @known.trials == ledger.standing_in(@ledger.entries)
 
 pub fn Mapper.new(declared: [Dial<Level>]) -> Mapper<Level> fails DialError {
   claim succeeds == dials.are_valid(declared)
   claim if succeeds {
-    result.panel.is_made_of(declared) and result.known.trials.is_empty()
+    result.panel.is_made_of(declared) and result.ledger.entries.is_empty()
   }
 
   panel = Panel.new(declared)
-  Mapper { panel, known: Knowledge.new(panel.whole()), gambler: Gambler.new() }
+  Mapper {
+    panel,
+    ledger: Ledger.new(),
+    known: Knowledge.new(panel.whole()),
+    gambler: Gambler.new(),
+  }
 }
 
 // Proposes a setting to try, or returns none if they're all settled. It proposes the same one until
-// a verdict settles something.
+// a verdict settles something, or a trial is withdrawn.
 pub fn Mapper.next_trial(self) -> List<Level>? {
   // A setting whose verdict follows from earlier trials is never proposed.
   claim if result is some(setting) { @is_unknown(setting) }
@@ -90,7 +104,7 @@ pub fn Mapper.record(edit self, setting: [Level], verdict: Verdict)
   spec point_asked = (old @panel).locate(setting)
   spec before = old @known.trials
 
-  // A verdict is rejected exactly when it contradicts an earlier trial, and the earliest such
+  // A verdict is rejected exactly when it contradicts a standing trial, and the earliest such
   // trial is named.
   claim (fails SettingError) == not (old @panel).has_setting(setting)
   claim if (old @panel).has_setting(setting) {
@@ -98,11 +112,13 @@ pub fn Mapper.record(edit self, setting: [Level], verdict: Verdict)
   }
 
   claim if fails Conflict { earlier } {
-    @is_recorded(earlier)
+    @is_recorded(earlier, :standing)
       and earlier.verdict != verdict
-      and follows(before[earlier.number - 1], point_asked)
-      and every at in 0..earlier.number - 1 {
-        before[at].verdict == verdict or not follows(before[at], point_asked)
+      and follows(@ledger.entries[earlier.number - 1].trial, point_asked)
+      and every entry in @ledger.entries[..earlier.number - 1] {
+        entry.status is :withdrawn
+          or entry.trial.verdict == verdict
+          or not follows(entry.trial, point_asked)
       }
   }
 
@@ -116,6 +132,13 @@ pub fn Mapper.record(edit self, setting: [Level], verdict: Verdict)
     identical(self, old self)
   }
 
+  // It takes a number that was never given, and every other trial keeps its own.
+  claim if succeeds {
+    @ledger.entries
+      == old @ledger.entries
+        + [ledger.Entry { trial: @known.trials[before.size], status: :standing }]
+  }
+
   claim identical(@panel, old @panel)
 
   // All that a proposal is made from stays as it was, unless something new is settled.
@@ -127,14 +150,42 @@ pub fn Mapper.record(edit self, setting: [Level], verdict: Verdict)
   claim if (old self).may_gamble() and (old self).is_unknown(setting) { not @may_gamble() }
 
   trial = knowledge.Trial { point: @panel.point_of(setting), verdict }
-
-  // A trial that settles something new can't be rejected, and no other may change the proposal.
-  can_bet = @known.verdict_at(trial.point) is none and @gambler.end_turn(trial, @known)
-  @known.record(trial) catch contradiction {
-    fail Conflict { earlier: @trial_at(contradiction.earlier) }
+  learn(trial, edit @known, edit @gambler) catch contradiction {
+    number = @ledger.number_of_standing(contradiction.earlier)
+    fail Conflict { earlier: @trial_numbered(number) }
   }
 
-  if can_bet { @gambler.place_bets(@known) }
+  @ledger.add(trial)
+}
+
+fn learn(trial: knowledge.Trial, edit known: Knowledge, edit gambler: Gambler)
+    fails knowledge.Contradiction {
+  proved require grid.lies_in(trial.point, known.whole)
+
+  // A trial that settles something new can't be rejected, and no other may change the proposal.
+  can_bet = known.verdict_at(trial.point) is none and gambler.end_turn(trial, known)
+  known.record(trial)
+  if can_bet { gambler.place_bets(known) }
+}
+
+// Takes back the trials with these numbers. The map and the proposals are then those of a new
+// mapper that was given the standing trials in order. A call that fails changes nothing.
+pub fn Mapper.withdraw(edit self, numbers: [Int]) fails WithdrawalError {
+  claim fails == any number in numbers { not (old @ledger).is_marked(number, :standing) }
+  claim if fails WithdrawalError(error) { (old @ledger).is_first_fault(error, numbers) }
+  claim if succeeds { @ledger.is_after_withdrawing(numbers, old @ledger) }
+  claim if fails or numbers.is_empty() { identical(self, old self) }
+  claim identical(@panel, old @panel)
+
+  if numbers.is_empty() { return }
+  @ledger.withdraw(numbers)
+
+  // The unknown regions and the gambler's credit depend on the order of all the trials, so there's
+  // no undoing just one.
+  (@known, @gambler) = (Knowledge.new(@known.whole), Gambler.new())
+  for trial in @ledger.standing() {
+    learn(trial, edit @known, edit @gambler) catch _ { panic("standing trials never conflict") }
+  }
 }
 
 // The verdict that follows from the trials so far, or none if the setting is still unknown.
@@ -230,20 +281,32 @@ fn Mapper.in_levels(self, region: grid.Region) -> Region<Level> {
   }
 }
 
-// Every trial that was accepted. Recording them in a new mapper resumes the search.
+// The trials that stand. Recording them in a new mapper resumes the search.
 pub fn Mapper.trials(self) -> List<Trial<Level>> {
-  claim result.size == @known.trials.size
-  claim every at, trial in result { trial.number == at + 1 and @is_recorded(trial) }
+  claim @is_list_of(result, :standing)
 
-  List.filled_by(@known.trials.size, index => @trial_at(index))
+  @trials_marked(:standing)
 }
 
-fn Mapper.trial_at(self, index: Size) -> Trial<Level> {
-  require index < @known.trials.size
-  claim result.number == index + 1 and @is_recorded(result)
+// The trials that were withdrawn, in the order of their numbers.
+pub fn Mapper.withdrawn(self) -> List<Trial<Level>> {
+  claim @is_list_of(result, :withdrawn)
 
-  trial = @known.trials[index]
-  Trial { number: index + 1, setting: @panel.setting_at(trial.point), verdict: trial.verdict }
+  @trials_marked(:withdrawn)
+}
+
+fn Mapper.trials_marked(self, status: ledger.Status) -> List<Trial<Level>> {
+  claim @is_list_of(result, status)
+
+  @ledger.numbers(status).map(number => @trial_numbered(number))
+}
+
+fn Mapper.trial_numbered(self, number: Int) -> Trial<Level> {
+  require 1 <= number <= @ledger.entries.size
+  claim result.number == number and @is_recorded(result, @ledger.entries[number - 1].status)
+
+  trial = @ledger.entries[number - 1].trial
+  Trial { number, setting: @panel.setting_at(trial.point), verdict: trial.verdict }
 }
 
 // Whether this is a setting of the dials, and no trial so far settles it.
@@ -282,12 +345,23 @@ spec fn Mapper.could_settle(self, setting: [Level]) -> Int {
   )
 }
 
-// Whether the trial with this number really had this setting and verdict.
-spec fn Mapper.is_recorded(self, trial: Trial<Level>) -> Bool {
-  1 <= trial.number <= @known.trials.size
+// Whether the trial with this number really had this setting and verdict, and has this status.
+spec fn Mapper.is_recorded(self, trial: Trial<Level>, status: ledger.Status) -> Bool {
+  @ledger.is_marked(trial.number, status)
     and @panel.has_setting(trial.setting)
-    and @known.trials[trial.number - 1].point == @panel.locate(trial.setting)
-    and @known.trials[trial.number - 1].verdict == trial.verdict
+    and @ledger.entries[trial.number - 1].trial.point == @panel.locate(trial.setting)
+    and @ledger.entries[trial.number - 1].trial.verdict == trial.verdict
+}
+
+// Whether these are all the trials that have this status, once each and in order.
+spec fn Mapper.is_list_of(self, trials: [Trial<Level>], status: ledger.Status) -> Bool {
+  (every trial in trials { @is_recorded(trial, status) })
+    and (every at in 1..trials.size { trials[at - 1].number < trials[at].number })
+    and every number: Int {
+      if @ledger.is_marked(number, status) {
+        any trial in trials { trial.number == number }
+      }
+    }
 }
 
 // Whether these are the highest settings that passed, or the lowest that failed. Each had a trial

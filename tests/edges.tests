@@ -1,21 +1,7 @@
 // Counts the trials that whole searches take, on simple edges and on curved ones.
-import boundary { Conflict, Dial, Mapper, Verdict }
+import boundary { Conflict, Mapper, Verdict }
 import random
-
-// Each dial's levels count from 1.
-fn mapper_of(sizes: [Int]) -> Mapper<Int> {
-  Mapper.new(List.filled_by(sizes.size, n => Dial {
-    name: "dial {n}",
-    levels: List.filled_by(sizes[n], level => level + 1),
-  }))
-}
-
-fn follow(edit mapper: Mapper<Int>, budget: Int, passes: fn([Int]) -> Bool) {
-  for _ in 0..budget {
-    setting = mapper.next_trial() else break
-    mapper.record(setting, if passes(setting) { :passed } else { :failed })
-  }
-}
+import ./searches { broker, broker_holds, follow, mapper_of, product_of }
 
 // Runs a search, which has to be over within this many trials.
 fn finished(sizes: [Int], most_trials: Int, passes: fn([Int]) -> Bool) -> Mapper<Int> {
@@ -143,12 +129,6 @@ test "one dial can have its own limit, while two share one and the rest make no 
   expect report.highest_passing.size == 6 and report.lowest_failing.has([1, 1, limit + 1, 1, 1, 1])
 }
 
-fn product_of(levels: [Int]) -> Int {
-  var product = 1
-  for level in levels { product *= level }
-  product
-}
-
 test "a product of 3 dials of 10 takes at most 151 trials, where it took 126 with no gambles" {
   _ = finished([10, 10, 10], 151, s => product_of(s) <= 125)
 }
@@ -160,17 +140,6 @@ test "a product of 4 dials of 10 takes at most 1,064 trials, and the first 30 se
   follow(edit mapper, 1064 - 30, s => product_of(s) <= 625)
   expect mapper.unknown_count() == 0
 }
-
-// The demo's broker.
-fn broker() -> Mapper<Int> {
-  Mapper.new([
-    Dial { name: "users", levels: [10, 50, 100, 500, 1000, 2000, 5000, 10_000] },
-    Dial { name: "message KB", levels: [1, 4, 16, 64, 256, 1024] },
-    Dial { name: "batch length", levels: [1, 10, 100, 1000] },
-  ])
-}
-
-fn broker_holds(setting: [Int]) -> Bool { setting[0] <= 2000 and product_of(setting) <= 500_000 }
 
 test "the demo's broker takes at most 51 trials" {
   var mapper = broker()

@@ -3,7 +3,8 @@ import boundary { Conflict, Dial, Mapper, Report, Trial, Verdict }
 
 type Side = Int where 1 <= it <= 4
 type Shape = List<Side> where 1 <= it.size <= 4 and it.sum() <= 12
-type Step = answer_proposal(Verdict) | volunteer(u8, Verdict)
+type Step = answer_proposal(Verdict) | volunteer(u8, Verdict) | withdraw(Picks)
+type Picks = List<u8> where it.size <= 3
 
 type Setting = List<Int>
 
@@ -14,7 +15,12 @@ fn is_no_harder(a: [Int], b: [Int]) -> Bool {
   every dial in 0..a.size { a[dial] >= b[dial] }
 }
 
-type Model { settings: List<Setting>, trials: List<Trial<Int>> = [] }
+type Model {
+  settings: List<Setting>,
+  trials: List<Trial<Int>> = [],
+  withdrawn: List<Trial<Int>> = [],
+  last_number: Int = 0,
+}
 
 fn Model.new(shape: Shape) -> Model {
   var settings: List<Setting> = [[]]
@@ -64,7 +70,23 @@ fn record_in_both(edit mapper: Mapper<Int>, edit model: Model, setting: Setting,
     expect mapper.report() == before.report()
   } else {
     mapper.record(setting, verdict)
-    model.trials.push(Trial { number: model.trials.size + 1, setting, verdict })
+    model.last_number += 1
+    model.trials.push(Trial { number: model.last_number, setting, verdict })
+  }
+}
+
+fn withdraw_in_both(edit mapper: Mapper<Int>, edit model: Model, numbers: [Int]) {
+  if numbers.first_where(n => not model.trials.any(trial => trial.number == n)) is some(bad) {
+    if model.withdrawn.any(trial => trial.number == bad) {
+      expect mapper.withdraw(numbers) fails :already_withdrawn(bad)
+    } else {
+      expect mapper.withdraw(numbers) fails :never_given(bad)
+    }
+  } else {
+    mapper.withdraw(numbers)
+    model.withdrawn.append(model.trials.filter(trial => numbers.has(trial.number)))
+    model.withdrawn.sort_by(trial => trial.number)
+    model.trials.retain(trial => not numbers.has(trial.number))
   }
 }
 
@@ -80,16 +102,25 @@ test "the mapper agrees with the model after every step" (shape: Shape, steps: L
         setting = copy model.settings[Int(pick) % model.settings.size]
         record_in_both(edit mapper, edit model, setting, verdict)
       }
+      :withdraw(picks) => {
+        // These go from 0 to one past the last number, so that some were never given.
+        numbers = picks.map(pick => Int(pick) % (model.last_number + 2))
+        withdraw_in_both(edit mapper, edit model, numbers)
+      }
     }
 
     unknown = model.known_as(none)
     expect if mapper.next_trial() is some(next) { unknown.has(next) } else { unknown.is_empty() }
     expect mapper.unknown_count() == unknown.size
-    expect mapper.trials() == model.trials
+    expect mapper.trials() == model.trials and mapper.withdrawn() == model.withdrawn
     for setting in model.settings {
       expect mapper.verdict_of(setting) == model.verdict_of(setting)
     }
 
     expect_report(mapper.report(), model)
+
+    var fresh = Mapper.new(dials)
+    for trial in model.trials { fresh.record(trial.setting, trial.verdict) }
+    expect mapper.next_trial() == fresh.next_trial() and mapper.report() == fresh.report()
   }
 }

@@ -1,0 +1,50 @@
+// Searches that several files of tests share.
+import boundary { Dial, Mapper }
+
+// Each dial's levels count from 1.
+pub fn mapper_of(sizes: [Int]) -> Mapper<Int> {
+  Mapper.new(List.filled_by(sizes.size, n => Dial {
+    name: "dial {n}",
+    levels: List.filled_by(sizes[n], level => level + 1),
+  }))
+}
+
+pub fn follow(edit mapper: Mapper<Int>, budget: Int, passes: fn([Int]) -> Bool) {
+  for _ in 0..budget {
+    setting = mapper.next_trial() else break
+    mapper.record(setting, if passes(setting) { :passed } else { :failed })
+  }
+}
+
+pub fn product_of(levels: [Int]) -> Int {
+  var product = 1
+  for level in levels { product *= level }
+  product
+}
+
+// The demo's broker.
+pub fn broker() -> Mapper<Int> {
+  Mapper.new([
+    Dial { name: "users", levels: [10, 50, 100, 500, 1000, 2000, 5000, 10_000] },
+    Dial { name: "message KB", levels: [1, 4, 16, 64, 256, 1024] },
+    Dial { name: "batch length", levels: [1, 10, 100, 1000] },
+  ])
+}
+
+pub fn broker_holds(setting: [Int]) -> Bool {
+  setting[0] <= 2000 and product_of(setting) <= 500_000
+}
+
+// Four trials, which leave [100, 64] and [1000, 1] unknown.
+pub fn four_trials() -> Mapper<Int> {
+  var mapper = Mapper<Int>.new([
+    Dial { name: "users", levels: [10, 100, 1000] },
+    Dial { name: "message KB", levels: [1, 4, 16, 64] },
+  ])
+
+  mapper.record([100, 4], :passed)
+  mapper.record([100, 16], :passed)
+  mapper.record([1000, 4], :failed)
+  mapper.record([10, 64], :passed)
+  mapper
+}
