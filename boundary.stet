@@ -12,6 +12,7 @@ must terminate
 import ./dials { Panel }
 import ./ledger { Ledger }
 import ./report
+import ./search/backing { backing_at, times_settled }
 import ./search/choice
 import ./search/counting { is_between, points_in }
 import ./search/gambler { Gambler }
@@ -199,6 +200,18 @@ pub fn Mapper.verdict_of(self, setting: [Level]) -> Verdict? fails SettingError 
   }
 
   @known.verdict_at(@panel.point_of(setting))
+}
+
+// How many standing trials the setting's verdict follows from. That's 0 if it's still unknown.
+pub fn Mapper.backing_of(self, setting: [Level]) -> Int fails SettingError {
+  claim succeeds == @panel.has_setting(setting)
+  claim if succeeds {
+    result == times_settled(@known.trials, @panel.locate(setting))
+  }
+
+  claim if succeeds { (result == 0) == @is_unknown(setting) }
+
+  backing_at(@panel.point_of(setting), @known.trials)
 }
 
 // How many settings are still unknown.

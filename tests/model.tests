@@ -31,11 +31,19 @@ fn Model.new(shape: Shape) -> Model {
   Model { settings }
 }
 
-fn Model.first_to_settle(self, setting: Setting) -> read Trial<Int>? {
-  @trials.first_where(trial => match trial.verdict {
+fn settles(trial: Trial<Int>, setting: Setting) -> Bool {
+  match trial.verdict {
     :passed => is_no_harder(setting, trial.setting)
     :failed => is_no_harder(trial.setting, setting)
-  })
+  }
+}
+
+fn Model.first_to_settle(self, setting: Setting) -> read Trial<Int>? {
+  @trials.first_where(trial => settles(trial, setting))
+}
+
+fn Model.backing_of(self, setting: Setting) -> Int {
+  @trials.count(trial => settles(trial, setting))
 }
 
 fn Model.verdict_of(self, setting: Setting) -> Verdict? { @first_to_settle(setting)?.verdict }
@@ -115,6 +123,7 @@ test "the mapper agrees with the model after every step" (shape: Shape, steps: L
     expect mapper.trials() == model.trials and mapper.withdrawn() == model.withdrawn
     for setting in model.settings {
       expect mapper.verdict_of(setting) == model.verdict_of(setting)
+      expect mapper.backing_of(setting) == model.backing_of(setting)
     }
 
     expect_report(mapper.report(), model)
