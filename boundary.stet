@@ -12,7 +12,7 @@ must terminate
 import ./dials { Panel }
 import ./ledger { Ledger }
 import ./report
-import ./search/backing { backing_at, times_settled }
+import ./search/backing { backing_at, checks_due, times_settled }
 import ./search/choice
 import ./search/counting { is_between, points_in }
 import ./search/gambler { Gambler }
@@ -25,6 +25,8 @@ pub type SettingError = dials.SettingError
 pub type WithdrawalError = ledger.WithdrawalError
 pub type Report<Level: Key + Copy + Owned> = report.Report<Level>
 pub type Region<Level: Key + Copy + Owned> = report.Region<Level>
+pub type Checks<Level: Key + Copy + Owned> = report.Checks<Level>
+pub type Check<Level: Key + Copy + Owned> = report.Check<Level>
 pub type Verdict = knowledge.Verdict
 
 // Trials are numbered from 1, in the order they were recorded. A trial stands until it's withdrawn.
@@ -292,6 +294,19 @@ fn Mapper.in_levels(self, region: grid.Region) -> Region<Level> {
     highest: @panel.setting_at(region.highest()),
     size: region.size(),
   }
+}
+
+// The settings to run again, so that every verdict on the map follows from at least this many
+// standing trials. They aren't proposals, and can be asked for at any point in the search.
+pub fn Mapper.checks(self, runs: Int) -> Checks<Level> {
+  due = checks_due(@known, runs).map(check => Check {
+    setting: @panel.setting_at(check.trial.point),
+    verdict: check.trial.verdict,
+    backing: check.backing,
+    stake: check.stake,
+  })
+
+  Checks { dial_names: @panel.names(), due }
 }
 
 // The trials that stand. Recording them in a new mapper resumes the search.

@@ -1,5 +1,6 @@
-// The result of a search, finished or not.
+// The result of a search, finished or not, and the runs that would confirm it.
 import unicode
+import ./search/knowledge { Verdict }
 
 // Each list is in the order of the first dial's levels, then the second's, and so on.
 pub data Report<Level: Key + Copy + Owned> {
@@ -19,6 +20,21 @@ pub data Report<Level: Key + Copy + Owned> {
 pub data Region<Level: Key + Copy + Owned> { lowest: List<Level>, highest: List<Level>, size: Int }
   where lowest.size == highest.size
 
+// The largest stake comes first. Ties go by the first dial's levels, then the second's, and so on.
+pub data Checks<Level: Key + Copy + Owned> { dial_names: List<Text>, due: List<Check<Level>> }
+
+// A highest passing or lowest failing setting that's worth running again.
+pub data Check<Level: Key + Copy + Owned> {
+  setting: List<Level>,
+  verdict: Verdict,
+
+  // How many standing trials the verdict follows from.
+  backing: Int,
+
+  // How many settings would become unknown if every trial of this one were withdrawn.
+  stake: Int,
+}
+
 // Prints a table with a column for each dial.
 Report<Level: Key + Copy + Owned + Shown> is Shown {
   fn text(self) -> Text {
@@ -27,6 +43,21 @@ Report<Level: Key + Copy + Owned + Shown> is Shown {
     add_section(edit rows, "highest passing", @highest_passing.map(setting => level_cells(setting)))
     add_section(edit rows, "lowest failing", @lowest_failing.map(setting => level_cells(setting)))
     add_section(edit rows, "unknown", @unknown.map(region => region.range_cells()))
+    unicode.format_table(rows, []).trim_suffix("\n")
+  }
+}
+
+// So do the checks.
+Checks<Level: Key + Copy + Owned + Shown> is Shown {
+  fn text(self) -> Text {
+    var rows: List<List<Text>> = [@dial_names + ["verdict", "backing", "stake"]]
+    if @due.is_empty() { rows.push(["(none)"]) }
+    for check in @due {
+      rows.push(
+        level_cells(check.setting) + [check.verdict.name, "{check.backing}", "{check.stake}"]
+      )
+    }
+
     unicode.format_table(rows, []).trim_suffix("\n")
   }
 }

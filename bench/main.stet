@@ -35,6 +35,13 @@ fn time_search(dial_count: Size, level_count: Size, budget: Int) {
   Console.print("  {edge_size} of them are on the edge")
   Console.print("  {percent_unknown.to_fixed(1)}% is unknown, in {report.unknown.size} regions")
   Console.print("  {Clock.monotonic() - start} in all, and {slowest} for the slowest trial")
+
+  listing = Clock.monotonic()
+  due = mapper.checks(2).due
+  withdrawing = Clock.monotonic()
+  mapper.withdraw([1])
+  Console.print("  {withdrawing - listing} to list {due.size} checks")
+  Console.print("  {Clock.monotonic() - withdrawing} to withdraw a trial")
   _ = Stdout.flush()
 }
 

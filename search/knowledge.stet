@@ -131,7 +131,7 @@ pub fn Knowledge.record(edit self, take trial: Trial) fails Contradiction {
   @trials.push(trial)
 }
 
-fn region_settled_by(trial: Trial, whole: Region) -> Region {
+pub fn region_settled_by(trial: Trial, whole: Region) -> Region {
   proved require lies_in(trial.point, whole)
   claim result.spans.size == whole.spans.size
   claim every point: Point {

@@ -1,5 +1,5 @@
 // Compares the mapper with a model that is written from the spec, and looks at every setting.
-import boundary { Conflict, Dial, Mapper, Report, Trial, Verdict }
+import boundary { Check, Conflict, Dial, Mapper, Report, Trial, Verdict }
 
 type Side = Int where 1 <= it <= 4
 type Shape = List<Side> where 1 <= it.size <= 4 and it.sum() <= 12
@@ -52,11 +52,43 @@ fn Model.known_as(self, verdict: Verdict?) -> List<Setting> {
   @settings.filter(setting => @verdict_of(setting) == verdict)
 }
 
+fn Model.highest_passing(self) -> List<Setting> {
+  passing = @known_as(:passed)
+  passing.filter(a => passing.count(b => is_no_harder(a, b)) == 1)
+}
+
+fn Model.lowest_failing(self) -> List<Setting> {
+  failing = @known_as(:failed)
+  failing.filter(a => failing.count(b => is_no_harder(b, a)) == 1)
+}
+
+fn Model.stake_of(self, setting: Setting) -> Int {
+  without = Model { ..self, trials: @trials.filter(trial => trial.setting != setting) }
+  without.known_as(none).size - @known_as(none).size
+}
+
+// `settings` is in the order of the dials' levels, and the sort keeps that among ties.
+fn Model.checks(self, runs: Int) -> List<Check<Int>> {
+  edge = @highest_passing() + @lowest_failing()
+  due = @settings.filter(setting => edge.has(setting) and @backing_of(setting) < runs)
+  due.sorted_by(setting => -@stake_of(setting)).map(setting => Check {
+    setting,
+    verdict: @verdict_of(setting) else panic("the edge is settled"),
+    backing: @backing_of(setting),
+    stake: @stake_of(setting),
+  })
+}
+
+fn expect_checks(mapper: Mapper<Int>, model: Model, runs: Int) {
+  due = mapper.checks(runs).due
+  expect due == model.checks(runs)
+  expect due.is_empty()
+    == model.settings.all(s => model.verdict_of(s) is none or model.backing_of(s) >= runs)
+}
+
 fn expect_report(report: Report<Int>, model: Model) {
-  passing = model.known_as(:passed)
-  failing = model.known_as(:failed)
-  expect report.highest_passing == passing.filter(a => passing.count(b => is_no_harder(a, b)) == 1)
-  expect report.lowest_failing == failing.filter(a => failing.count(b => is_no_harder(b, a)) == 1)
+  expect report.highest_passing == model.highest_passing()
+  expect report.lowest_failing == model.lowest_failing()
 
   var listed = List<Setting>()
   for region in report.unknown {
@@ -127,6 +159,7 @@ test "the mapper agrees with the model after every step" (shape: Shape, steps: L
     }
 
     expect_report(mapper.report(), model)
+    for runs in 1..=3 { expect_checks(mapper, model, runs) }
 
     var fresh = Mapper.new(dials)
     for trial in model.trials { fresh.record(trial.setting, trial.verdict) }

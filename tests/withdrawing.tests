@@ -37,6 +37,7 @@ test "a verdict is accepted once every trial against it is withdrawn, and no num
 
   mapper.record([5], :failed)
   expect numbers(mapper.trials()) == [3, 4] and mapper.next_trial() is none
+  expect mapper.checks(2).due.map(check => (check.setting[0], check.stake)) == [(5, 6), (4, 4)]
 
   mapper.withdraw([4])
   proposal = mapper.next_trial() else panic("the search should have reopened")
@@ -58,6 +59,7 @@ test "a withdrawal names the first number that doesn't stand, and then changes n
 
   mapper.withdraw([4, 1, 2])
   expect mapper.unknown_count() == 12 and numbers(mapper.withdrawn()) == [1, 2, 3, 4]
+  expect mapper.checks(2).due.is_empty()
   expect mapper.next_trial()
     == Mapper<Int>.new([
       Dial { name: "users", levels: [10, 100, 1000] },
@@ -97,6 +99,7 @@ fn expect_as_if_never_run(blank: Mapper<Int>, budget: Int, passes: fn([Int]) -> 
 
     loop {
       expect mapper.report() == fresh.report() and mapper.next_trial() == fresh.next_trial()
+      expect mapper.checks(2) == fresh.checks(2)
       if mapper.next_trial() is none { break }
       follow(edit mapper, 1, passes)
       follow(edit fresh, 1, passes)
