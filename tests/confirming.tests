@@ -1,6 +1,6 @@
 // Finds the runs that are worth repeating.
-import boundary { Check, Dial, Mapper }
-import ./searches { four_trials, mapper_of }
+import boundary { Check, Conflict, Dial, Mapper }
+import ./searches { broker, broker_holds, follow, four_trials, mapper_of }
 
 test "a setting's backing counts the standing trials that its verdict follows from" {
   var mapper = four_trials()
@@ -81,4 +81,45 @@ test "the checks print as a table" {
     users   message KB  verdict  backing  stake
     (none)
     """
+}
+
+data Confirmed { mapper: Mapper<Int>, runs: Int = 0, checks: Int = 0 }
+
+// Maps the broker until no check is due for 2 runs. `is_wrong` is given each run's number, from 1,
+// and its setting.
+fn confirm_broker(is_wrong: fn(Int, [Int]) -> Bool) -> Confirmed {
+  var mapper = broker(), runs = 0, checks = 0
+  loop {
+    proposal = mapper.next_trial()
+    setting = proposal else mapper.checks(2).due.first()?.setting else break
+    runs += 1
+    checks += Int(proposal is none)
+    passed = broker_holds(setting) != is_wrong(runs, setting)
+    mapper.record(setting, if passed { :passed } else { :failed }) catch Conflict { earlier } {
+      mapper.withdraw([earlier.number])
+    }
+  }
+
+  Confirmed { mapper, runs, checks }
+}
+
+test "confirming the broker takes 73 runs, of which 30 are checks" {
+  confirmed = confirm_broker((_, _) => false)
+  expect confirmed.runs == 73 and confirmed.checks == 30
+}
+
+test "whichever run gives the wrong verdict, the same map is confirmed within 79 runs" {
+  var sound = broker()
+  follow(edit sound, 1000, broker_holds)
+
+  wrong_run = each(1..=73)
+  confirmed = confirm_broker((run, _) => run == wrong_run)
+  expect confirmed.runs <= 79 and confirmed.mapper.report() == sound.report()
+}
+
+test "a wrong verdict that's repeated as often as was asked for gets confirmed" {
+  first = broker().next_trial() else panic("nothing is settled yet")
+  confirmed = confirm_broker((_, setting) => setting == first)
+  expect not broker_holds(first) and confirmed.mapper.verdict_of(first) == :passed
+  expect confirmed.mapper.backing_of(first) == 2
 }
