@@ -155,6 +155,7 @@ pub fn Mapper.record(edit self, setting: [Level], verdict: Verdict)
   trial = knowledge.Trial { point: @panel.point_of(setting), verdict }
   learn(trial, edit @known, edit @gambler) catch contradiction {
     number = @ledger.number_of_standing(contradiction.earlier)
+    proof ledger.standing_splits_at(@ledger.entries, number - 1)
     fail Conflict { earlier: @trial_numbered(number) }
   }
 
@@ -185,8 +186,12 @@ pub fn Mapper.withdraw(edit self, numbers: [Int]) fails WithdrawalError {
 
   // The unknown regions and the gambler's credit depend on the order of all the trials, so there's
   // no undoing just one.
-  (@known, @gambler) = (Knowledge.new(@known.whole), Gambler.new())
-  for trial in @ledger.standing() {
+  (@known, @gambler) = (Knowledge.new(@panel.whole()), Gambler.new())
+  standing = @ledger.standing()
+  prove every trial in standing { (old @known).trials.has(trial) }
+  for at, trial in standing {
+    invariant @known.trials == standing[..at] and @panel.spans_exactly(@known.whole)
+
     learn(trial, edit @known, edit @gambler) catch _ { panic("standing trials never conflict") }
   }
 }

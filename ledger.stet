@@ -70,6 +70,8 @@ pub fn Ledger.number_of_standing(self, index: Size) -> Int {
 
   var seen = 0
   for at, entry in @entries {
+    invariant seen == standing_in(@entries[..at]).size <= index
+
     if entry.status is :withdrawn { continue }
     if seen == index { return at + 1 }
     seen += 1
@@ -100,4 +102,21 @@ pub spec fn Ledger.is_after_withdrawing(self, numbers: [Int], before: Ledger) ->
     entry.trial == before.entries[at].trial
       and entry.status == if numbers.has(at + 1) { :withdrawn } else { before.entries[at].status }
   }
+}
+
+// A standing trial comes just after those that stand before it in the ledger.
+pub proof fn standing_splits_at(entries: [Entry], at: Int) {
+  require 0 <= at < entries.size, entries[at].status is :standing
+
+  spec before = standing_in(entries[..at])
+  claim before.size < standing_in(entries).size
+  claim standing_in(entries)[before.size] == entries[at].trial
+  claim every entry in entries[..at] {
+    entry.status is :withdrawn
+      or any index in 0..before.size { standing_in(entries)[index] == entry.trial }
+  }
+
+  filter_join(entries[..at], entries[at..], entry => entry.status is :standing)
+  prove entries[..at] + entries[at..] == entries
+  prove standing_in(entries) == before + standing_in(entries[at..])
 }

@@ -1,11 +1,11 @@
 // How firmly the trials support the map, and how much of it rests on each of them.
 import ./counting { points_in }
-import ./grid { Position, Region }
+import ./grid { Point, Position, Region, lies_in, times_covered }
 import ./knowledge { Knowledge, Trial, follows, is_settled, region_settled_by }
 import ./regions
 
 // A trial on the edge that's worth running again.
-pub data Check { trial: Trial, backing: Int, stake: Int }
+pub data Check { trial: Trial, backing: Int, stake: Int } where stake >= 0
 
 // How many trials a point's verdict follows from.
 pub fn backing_at(point: [Position], trials: [Trial]) -> Int {
@@ -16,8 +16,18 @@ pub fn backing_at(point: [Position], trials: [Trial]) -> Int {
 
 // The trials on the edge that have less backing than `runs`, with the largest stake first.
 pub fn checks_due(known: Knowledge, runs: Int) -> List<Check> {
+  claim every check in result { is_due(check, known, runs) }
+  claim every trial in known.edge {
+    times_settled(known.trials, trial.point) >= runs or any check in result { check.trial == trial }
+  }
+
   var due = List<Check>()
-  for trial in known.edge {
+  for at, trial in known.edge {
+    invariant every check in due { is_due(check, known, runs) }
+    invariant every seen in known.edge[..at] {
+      times_settled(known.trials, seen.point) >= runs or any check in due { check.trial == seen }
+    }
+
     backing = backing_at(trial.point, known.trials)
     if backing < runs {
       due.push(Check { trial, backing, stake: stake_of(trial, known) })
@@ -30,16 +40,108 @@ pub fn checks_due(known: Knowledge, runs: Int) -> List<Check> {
 // How many points only the trials of this one's point settle. A trial that it hides would come back
 // to the edge without it, so they all count, and not just those on the edge.
 fn stake_of(trial: Trial, known: Knowledge) -> Int {
+  proved require known.trials.has(trial)
+  claim result == points_lost_without(trial.point, known) and result >= 0
+
   var left: List<Region> = [region_settled_by(trial, known.whole)]
-  for other in known.trials {
+  for at, other in known.trials {
+    invariant grid.all_have_dials(left, known.whole.spans.size)
+    invariant every point: Point {
+      times_covered(left, point) == Int(
+        lies_in(point, known.whole)
+          and follows(trial, point)
+          and not is_settled_without(trial.point, known.trials[..at], point)
+      )
+    }
+
+    proof one_more_trial(trial, known, at)
+
     if other.verdict != trial.verdict or other.point == trial.point { continue }
     hole = region_settled_by(other, known.whole)
-    if left.any(region => region.meets(hole)) { left = regions.without(left, hole) }
+    if left.any(region => region.meets(hole)) {
+      left = regions.without(left, hole)
+    } else {
+      prove every point: Point {
+        if lies_in(point, hole) { times_covered(left, point) == 0 }
+      }
+    }
   }
 
+  proof stake_adds_up(trial, known, left)
   grid.total_size(left)
 }
 
 pub spec fn times_settled(trials: [Trial], point: [Int]) -> Int {
   trials.count(trial => follows(trial, point))
+}
+
+// Whether the check is of a trial on the edge that has too little backing, and its figures are
+// true.
+pub spec fn is_due(check: Check, known: Knowledge, runs: Int) -> Bool {
+  known.edge.has(check.trial)
+    and check.backing == times_settled(known.trials, check.trial.point)
+    and check.backing < runs
+    and check.stake == points_lost_without(check.trial.point, known)
+}
+
+// How many settled points wouldn't be without the trials of this one, counted one by one.
+pub spec fn points_lost_without(tried: [Int], known: Knowledge) -> Int {
+  points_in(known.whole.spans).count(point => {
+    is_settled(known.trials, point) and not is_settled_without(tried, known.trials, point)
+  })
+}
+
+spec fn is_settled_without(tried: [Int], trials: [Trial], point: [Int]) -> Bool {
+  any trial in trials { trial.point != tried and follows(trial, point) }
+}
+
+// Of the points that a trial settles, only another with the same verdict can settle any.
+proof fn one_more_trial(trial: Trial, known: Knowledge, at: Int) {
+  require known.trials.has(trial), 0 <= at < known.trials.size
+
+  spec other = known.trials[at]
+  claim every point: Point {
+    is_settled_without(trial.point, known.trials[..at + 1], point)
+      == (is_settled_without(trial.point, known.trials[..at], point)
+        or (other.point != trial.point and follows(other, point)))
+  }
+
+  claim every point: Point {
+    if follows(trial, point) and follows(other, point) { other.verdict == trial.verdict }
+  }
+}
+
+// The sizes of the regions that only this trial's point settles add up to its stake.
+proof fn stake_adds_up(trial: Trial, known: Knowledge, left: [Region]) {
+  require known.trials.has(trial)
+  require every point: Point {
+    times_covered(left, point) == Int(
+      lies_in(point, known.whole)
+        and follows(trial, point)
+        and not is_settled_without(trial.point, known.trials, point)
+    )
+  }
+
+  claim grid.total_volume(left) == points_lost_without(trial.point, known) <= Int.max_value()
+
+  points = points_in(known.whole.spans)
+  counting.regions_are_within(known.whole, left)
+  counting.volumes_are_count(known.whole, left)
+  counting.volume_is_count(known.whole, known.whole)
+  counting.points_are_inside(known.whole.spans)
+  prove points.size == grid.volume(known.whole) by {
+    prove every point in points { lies_in(point, known.whole) }
+  }
+
+  prove every point in points {
+    times_covered(left, point) == Int(
+      is_settled(known.trials, point) and not is_settled_without(trial.point, known.trials, point)
+    )
+  } by {
+    as_point: Point = range_list(0, point.size).map(dial => Position(point[dial]))
+    prove as_point == point
+    prove times_covered(left, as_point) == Int(
+      follows(trial, as_point) and not is_settled_without(trial.point, known.trials, as_point)
+    )
+  }
 }
