@@ -304,13 +304,39 @@ fn Mapper.in_levels(self, region: grid.Region) -> Region<Level> {
 // The settings to run again, so that every verdict on the map follows from at least this many
 // standing trials. They aren't proposals, and can be asked for at any point in the search.
 pub fn Mapper.checks(self, runs: Int) -> Checks<Level> {
-  due = checks_due(@known, runs).map(check => Check {
+  claim result.dial_names == @panel.names()
+  claim every check in result.due { @is_due(check, runs) }
+
+  // Each setting on the edge has enough backing, or is listed.
+  claim every trial in @known.edge {
+    times_settled(@known.trials, trial.point) >= runs
+      or any check in result.due { @panel.locate(check.setting) == trial.point }
+  }
+
+  // Nothing is called confirmed while any verdict has too little behind it.
+  claim result.due.is_empty() == every setting: List<Level> { @is_confirmed(setting, runs) }
+
+  found = checks_due(@known, runs)
+  due = found.map(check => Check {
     setting: @panel.setting_at(check.trial.point),
     verdict: check.trial.verdict,
     backing: check.backing,
     stake: check.stake,
   })
 
+  prove every at in 0..found.size {
+    @panel.has_setting(due[at].setting) and @panel.locate(due[at].setting) == found[at].trial.point
+  }
+
+  prove if found.is_empty() {
+    every setting: List<Level> { @is_confirmed(setting, runs) }
+  } by {
+    prove every setting: List<Level> { @is_confirmed(setting, runs) } by {
+      backing.edge_has_least_backing(@known, @panel.locate(setting), runs)
+    }
+  }
+
+  prove if not found.is_empty() { not @is_confirmed(due[0].setting, runs) }
   Checks { dial_names: @panel.names(), due }
 }
 
@@ -395,6 +421,24 @@ spec fn Mapper.is_list_of(self, trials: [Trial<Level>], status: ledger.Status) -
         any trial in trials { trial.number == number }
       }
     }
+}
+
+// Whether this is a highest passing or lowest failing setting with too little backing, and its
+// verdict and figures are true.
+spec fn Mapper.is_due(self, check: Check<Level>, runs: Int) -> Bool {
+  point = @panel.locate(check.setting)
+  @panel.has_setting(check.setting)
+    and (any trial in @known.edge { trial.point == point and trial.verdict == check.verdict })
+    and check.backing == times_settled(@known.trials, point)
+    and check.backing < runs
+    and check.stake == backing.points_lost_without(point, @known)
+}
+
+// Whether the setting's verdict, if it has one, follows from at least this many standing trials.
+spec fn Mapper.is_confirmed(self, setting: [Level], runs: Int) -> Bool {
+  not @panel.has_setting(setting)
+    or @is_unknown(setting)
+    or times_settled(@known.trials, @panel.locate(setting)) >= runs
 }
 
 // Whether these are the highest settings that passed, or the lowest that failed. Each had a trial

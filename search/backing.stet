@@ -95,6 +95,21 @@ spec fn is_settled_without(tried: [Int], trials: [Trial], point: [Int]) -> Bool 
   any trial in trials { trial.point != tried and follows(trial, point) }
 }
 
+// A settled point follows from one on the edge, and so from every trial which that one does.
+pub proof fn edge_has_least_backing(known: Knowledge, point: [Int], runs: Int) {
+  require every trial in known.edge { times_settled(known.trials, trial.point) >= runs }
+  claim if is_settled(known.trials, point) { times_settled(known.trials, point) >= runs }
+
+  prove if is_settled(known.trials, point) { is_settled(known.edge, point) }
+
+  nearest = known.edge.first_where(trial => follows(trial, point)) else return
+  prove every trial in known.trials {
+    if follows(trial, nearest.point) { follows(trial, point) }
+  }
+
+  prove times_settled(known.trials, nearest.point) <= times_settled(known.trials, point)
+}
+
 // Of the points that a trial settles, only another with the same verdict can settle any.
 proof fn one_more_trial(trial: Trial, known: Knowledge, at: Int) {
   require known.trials.has(trial), 0 <= at < known.trials.size
