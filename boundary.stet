@@ -5,6 +5,8 @@
 
 pub module
 
+part proofs/replay
+
 // A panic or a hang would lose a search whose trials were expensive.
 must not panic
 must terminate
@@ -56,11 +58,18 @@ pub type Mapper<Level: Key + Copy + Owned> {
   // A withdrawn trial settles nothing and conflicts with nothing.
   claim @known.trials == ledger.standing_in(@ledger.entries)
 
+  // Nor does it leave a trace in the proposals.
+  claim every pub method {
+    if (old self).is_as_if_resumed() { @is_as_if_resumed() }
+  }
+
 pub fn Mapper.new(declared: [Dial<Level>]) -> Mapper<Level> fails DialError {
   claim succeeds == dials.are_valid(declared)
   claim if succeeds {
     result.panel.is_made_of(declared) and result.ledger.entries.is_empty()
   }
+
+  claim if succeeds { result.is_as_if_resumed() }
 
   panel = Panel.new(declared)
   Mapper {
@@ -191,7 +200,9 @@ pub fn Mapper.withdraw(edit self, numbers: [Int]) fails WithdrawalError {
   prove every trial in standing { (old @known).trials.has(trial) }
   for at, trial in standing {
     invariant @known.trials == standing[..at] and @panel.spans_exactly(@known.whole)
+    invariant is_replay(@known, @gambler)
 
+    prove every earlier in @known.trials { not knowledge.contradicts(earlier, trial) }
     learn(trial, edit @known, edit @gambler) catch _ { panic("standing trials never conflict") }
   }
 }
