@@ -202,8 +202,9 @@ pub fn Mapper.withdraw(edit self, numbers: [Int]) fails WithdrawalError {
     invariant @known.trials == standing[..at] and @panel.spans_exactly(@known.whole)
     invariant is_replay(@known, @gambler)
 
+    // The standing trials agreed with each other before, so none of them is rejected now.
     prove every earlier in @known.trials { not knowledge.contradicts(earlier, trial) }
-    learn(trial, edit @known, edit @gambler) catch _ { panic("standing trials never conflict") }
+    learn(trial, edit @known, edit @gambler) catch _ { never }
   }
 }
 

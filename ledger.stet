@@ -77,7 +77,7 @@ pub fn Ledger.number_of_standing(self, index: Size) -> Int {
     seen += 1
   }
 
-  panic("that many trials stand")
+  never
 }
 
 pub spec fn standing_in(entries: [Entry]) -> [Trial] {
