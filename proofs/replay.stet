@@ -9,7 +9,7 @@ spec fn Mapper.is_as_if_resumed(self) -> Bool { is_replay(@known, @gambler) }
 pub proof fn only_standing_trials_count(a: Mapper<Int>, b: Mapper<Int>) {
   require a.is_as_if_resumed(), b.is_as_if_resumed()
   require identical(a.panel, b.panel), a.known.trials == b.known.trials
-  claim a.next_trial() == b.next_trial()
+  claim a.next_trial() == b.next_trial() and a.report() == b.report()
 
   prove a.known.whole == b.known.whole
 }
