@@ -34,7 +34,8 @@ lowest failing   100     16
 unknown          (none)
 ```
 
-demo/main.stet is a longer example, with three dials, a budget of trials and a rejected verdict.
+demo/main.stet is a longer example, with three dials, a budget of trials, and a wrong verdict that's
+found and withdrawn.
 
 ## The calls
 A dial's levels go from the easiest to the hardest, and only that order counts. They can be Ints,
@@ -46,14 +47,57 @@ declared the dials.
 |-|-|
 | `Mapper.new(dials)` | Starts a search. Fails with a `DialError` if there are no dials, a dial has no levels, a name or a level is repeated, or there are 2^63 settings or more. |
 | `next_trial()` | Proposes a setting, or returns none when all are settled. |
-| `record(setting, verdict)` | Records `:passed` or `:failed` for any setting, proposed or not. Fails with `Conflict { earlier }` if that contradicts an earlier trial, and with a `SettingError` if the setting isn't on the dials. |
+| `record(setting, verdict)` | Records `:passed` or `:failed` for any setting, proposed or not. Fails with `Conflict { earlier }` if that contradicts a standing trial, and with a `SettingError` if the setting isn't on the dials. |
 | `verdict_of(setting)` | The verdict that follows from the trials so far, or none. |
 | `unknown_count()` | How many settings are still unknown. |
 | `report()` | The map so far: `highest_passing`, `lowest_failing` and `unknown`. That last is a list of regions, each from a `lowest` to a `highest` setting. It prints as a table. |
-| `trials()` | The accepted trials, each with its `number`, `setting` and `verdict`. |
+| `trials()` | The standing trials, each with its `number`, `setting` and `verdict`. A trial *stands* until it's withdrawn. |
+| `withdraw(numbers)` | Takes back those trials. Fails with a `WithdrawalError`, and changes nothing, at the first number that's `:never_given` or `:already_withdrawn`. |
+| `withdrawn()` | The withdrawn trials, in the order of their numbers. |
+| `backing_of(setting)` | How many standing trials the setting's verdict follows from, or 0 if it's unknown. Fails with a `SettingError` if the setting isn't on the dials. |
+| `checks(runs)` | The settings to run again, so that every verdict has that much backing. Its list is `due`, and each has a `setting`, `verdict`, `backing` and `stake`. It prints as a table. |
 
-To resume a search, save the trials and record them in a new mapper. If a conflict shows that the
-earlier trial was the faulty one, do the same and leave that one out.
+To resume a search, save the trials and record them in a new mapper. That one numbers them from 1,
+and has no withdrawn trials.
+
+## Confirming the map
+A wrong verdict on a proposal is never rejected, since nothing contradicts it yet. If your trials
+are flaky, run the checks too, and withdraw any trial that doesn't hold up. With `Conflict` added to
+the import, this takes the place of the loop above:
+
+```stet
+loop {
+  setting = mapper.next_trial() else mapper.checks(2).due.first()?.setting else break
+  held_up = setting[0] * setting[1] <= 1000  // Run your load test here.
+  mapper.record(setting, if held_up { :passed } else { :failed }) catch Conflict { earlier } {
+    mapper.withdraw([earlier.number])
+  }
+}
+```
+
+The checks are the highest passing and lowest failing settings whose backing is under the number of
+runs that you ask for. A check's *stake* is how many settings would become unknown if every trial of
+its setting were withdrawn. The largest comes first, so a few spare runs go where the most rests on
+them. Ties go by the first dial's levels, then the second's, and so on.
+
+```text
+users  message KB  verdict  backing  stake
+1000   4           failed   1        3
+10     64          passed   1        1
+100    16          passed   1        1
+```
+
+After a withdrawal, the map and the proposals are those of a new mapper that was given the standing
+trials in order, so a finished search can reopen. The other trials keep their numbers, and verdicts
+that were rejected don't come back. The package never withdraws a trial by itself.
+
+On the demo's broker the loop takes 73 runs, of which 30 are checks. If any one of them gives the
+wrong verdict, it takes at most 79 and ends with the same map.
+
+**A wrong verdict that's repeated as often as you ask for gets confirmed.** Asking for more runs
+makes that rarer, but can't catch a test that's wrong every time. With one run in fifty wrong at
+random, 125 of 200 maps of the broker were wrong with no checks, 8 with checks for 2 runs, and none
+with checks for 3.
 
 ## Gambles
 An ordinary proposal settles much of what's left whichever way it goes. That's a slow way to find a
@@ -63,8 +107,8 @@ gamble takes a setting that passed and turns that dial to the top.
 
 You run and record a gamble like any other trial. Only real verdicts settle anything, so a wrong
 guess costs a trial and can't spoil the map. When you follow the proposals, two gambles never come
-in a row. The first can be the eighth trial, and at most one trial in eight is a gamble until one
-pays off. There are none if only one dial has several levels.
+in a row, except across a withdrawal. The first can be the eighth trial, and at most one trial in
+eight is a gamble until one pays off. There are none if only one dial has several levels.
 
 These are whole searches, on levels that count from 1. bench/main.stet runs the first figure in each
 row.
@@ -96,6 +140,8 @@ Some simple edges are still slow:
   Two of 10 dials of 10 levels can take well over 100.
 
 ## What's proved
+A trial here is a standing one, unless it's said to be withdrawn.
+
 - A setting whose verdict follows from earlier trials is never proposed, and proposals only stop
   when every setting is settled.
 - When 500 or fewer settings are unknown, an ordinary proposal is sure to settle at least half as
@@ -111,10 +157,19 @@ Some simple edges are still slow:
 - `unknown_count()` and each region's `size` are what you'd get by counting settings one by one.
 - A verdict on a valid setting is rejected exactly when it contradicts an earlier trial. The trial
   that's named is the earliest that it contradicts, and a rejection changes nothing.
-- `trials()` lists every accepted trial, in order, with its number, setting and verdict.
+- `trials()` lists every standing trial and `withdrawn()` every withdrawn one, in order, with its
+  number, setting and verdict. A trial's number never changes, and is never given to another.
+- A withdrawal fails exactly when a number was never given or is already withdrawn. It then names
+  the first such number and the reason, and changes nothing. Otherwise it withdraws just those
+  trials.
+- A withdrawn trial settles nothing and conflicts with nothing. Two mappers with the same dials and
+  the same standing trials, in the same order, give the same report and the same proposal.
+- A setting's backing, and a check's backing and stake, are what you'd get by counting one by one.
+- The checks are the highest passing and lowest failing settings with too little backing. None is
+  due exactly when every settled setting's verdict follows from as many trials as you asked for.
 - `verdict_of` gives the verdict that follows from the trials, and none if there isn't one.
-- `Mapper.new` fails exactly in the cases that the table above lists, and `record` and `verdict_of`
-  give a `SettingError` exactly when the setting isn't on the dials.
+- `Mapper.new` fails exactly in the cases that the table above lists, and `record`, `verdict_of` and
+  `backing_of` give a `SettingError` exactly when the setting isn't on the dials.
 - No call panics or runs forever: no index is out of range, and no count overflows.
 
 The proofs are checked for levels that are Ints, and rely on std's own claims. They don't limit time
@@ -133,12 +188,14 @@ first time.
 - That one of any two proposals in a row still keeps the bound if you also record trials of your own
   between them.
 - That merging keeps the list of unknown regions short.
-- The order of the report's lists, its printed form, and which `DialError` or `SettingError` you get.
-- That a resumed search goes on in the same way, and levels of other types.
+- The order of the report's lists and of the checks, and their printed forms. That no check is
+  listed twice, and which `DialError` or `SettingError` you get.
+- That the confirming loop finds a wrong verdict, and how many runs it takes.
+- Levels of other types.
 
 tests/model.tests compares the mapper with a plain model that looks at every setting,
 tests/proposals.tests compares each proposal with the best one, and tests/edges.tests counts the
-trials of whole searches.
+trials of whole searches. test/long_searches.stet times the checks and a withdrawal.
 
 ## How far it scales
 No search can finish without trying every setting on the edge, so a large map takes many trials.
@@ -155,3 +212,7 @@ are from bench/main.stet:
 | 3 of 100,000 levels | stopped at 1,000 | 918 | 8% | about 10 ms |
 | 6 of 100 levels | stopped at 300 | 293 | 71% | about 600 ms |
 | 10 of 10 levels | stopped at 150 | 138 | 93% | about 400 ms |
+
+On each of those, listing the checks takes at most about half a second, and so does a withdrawal. A
+withdrawal goes through all the standing trials again, as resuming does, so withdraw several in one
+call.

@@ -1,5 +1,6 @@
 // Finds the runs that are worth repeating.
 import boundary { Check, Conflict, Dial, Mapper }
+import random
 import ./searches { broker, broker_holds, follow, four_trials, mapper_of }
 
 test "a setting's backing counts the standing trials that its verdict follows from" {
@@ -85,13 +86,13 @@ test "the checks print as a table" {
 
 data Confirmed { mapper: Mapper<Int>, runs: Int = 0, checks: Int = 0 }
 
-// Maps the broker until no check is due for 2 runs. `is_wrong` is given each run's number, from 1,
-// and its setting.
-fn confirm_broker(is_wrong: fn(Int, [Int]) -> Bool) -> Confirmed {
+// Maps the broker until no check is due for `wanted` runs. `is_wrong` is given each run's number,
+// from 1, and its setting.
+fn confirm_broker(wanted: Int, is_wrong: fn(Int, [Int]) -> Bool) -> Confirmed {
   var mapper = broker(), runs = 0, checks = 0
   loop {
     proposal = mapper.next_trial()
-    setting = proposal else mapper.checks(2).due.first()?.setting else break
+    setting = proposal else mapper.checks(wanted).due.first()?.setting else break
     runs += 1
     checks += Int(proposal is none)
     passed = broker_holds(setting) != is_wrong(runs, setting)
@@ -104,7 +105,7 @@ fn confirm_broker(is_wrong: fn(Int, [Int]) -> Bool) -> Confirmed {
 }
 
 test "confirming the broker takes 73 runs, of which 30 are checks" {
-  confirmed = confirm_broker((_, _) => false)
+  confirmed = confirm_broker(2, (_, _) => false)
   expect confirmed.runs == 73 and confirmed.checks == 30
 }
 
@@ -113,13 +114,25 @@ test "whichever run gives the wrong verdict, the same map is confirmed within 79
   follow(edit sound, 1000, broker_holds)
 
   wrong_run = each(1..=73)
-  confirmed = confirm_broker((run, _) => run == wrong_run)
+  confirmed = confirm_broker(2, (run, _) => run == wrong_run)
   expect confirmed.runs <= 79 and confirmed.mapper.report() == sound.report()
 }
 
 test "a wrong verdict that's repeated as often as was asked for gets confirmed" {
   first = broker().next_trial() else panic("nothing is settled yet")
-  confirmed = confirm_broker((_, setting) => setting == first)
+  confirmed = confirm_broker(2, (_, setting) => setting == first)
   expect not broker_holds(first) and confirmed.mapper.verdict_of(first) == :passed
   expect confirmed.mapper.backing_of(first) == 2
+}
+
+test "with one run in fifty wrong, asking for more runs leaves fewer of 200 maps wrong" {
+  (wanted, wrong_maps) = each((1, 125), (2, 8), (3, 0))
+  sound = confirm_broker(1, (_, _) => false).mapper.report()
+  var wrong = 0
+  for seed in 0..200 {
+    var coin = random.new(u16(seed))
+    wrong += Int(confirm_broker(wanted, (_, _) => coin.below(50) == 0).mapper.report() != sound)
+  }
+
+  expect wrong == wrong_maps
 }
