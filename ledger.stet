@@ -116,7 +116,6 @@ pub proof fn standing_splits_at(entries: [Entry], at: Int) {
       or any index in 0..before.size { standing_in(entries)[index] == entry.trial }
   }
 
-  filter_join(entries[..at], entries[at..], entry => entry.status is :standing)
   prove entries[..at] + entries[at..] == entries
   prove standing_in(entries) == before + standing_in(entries[at..])
 }

@@ -23,7 +23,6 @@ pub fn checks_due(known: Knowledge, runs: Int) -> List<Check> {
 
   var due = List<Check>()
   for at, trial in known.edge {
-    invariant every check in due { is_due(check, known, runs) }
     invariant every seen in known.edge[..at] {
       times_settled(known.trials, seen.point) >= runs or any check in due { check.trial == seen }
     }
@@ -106,8 +105,6 @@ pub proof fn edge_has_least_backing(known: Knowledge, point: [Int], runs: Int) {
   prove every trial in known.trials {
     if follows(trial, nearest.point) { follows(trial, point) }
   }
-
-  prove times_settled(known.trials, nearest.point) <= times_settled(known.trials, point)
 }
 
 // Of the points that a trial settles, only another with the same verdict can settle any.
@@ -154,7 +151,6 @@ proof fn stake_adds_up(trial: Trial, known: Knowledge, left: [Region]) {
     )
   } by {
     as_point: Point = range_list(0, point.size).map(dial => Position(point[dial]))
-    prove as_point == point
     prove times_covered(left, as_point) == Int(
       follows(trial, as_point) and not is_settled_without(trial.point, known.trials, as_point)
     )
