@@ -216,3 +216,8 @@ are from bench/main.stet:
 On each of those, listing the checks takes at most about half a second, and so does a withdrawal. A
 withdrawal goes through all the standing trials again, as resuming does, so withdraw several in one
 call.
+
+A stake can take as much work as mapping the trials that its setting hides, and on many dials that's
+far more than it took to record them. Below one pass on 10 dials of 10 levels, 300 scattered
+passes make the checks take about 2 seconds, and 1,000 about 10. Withdrawing that one pass is slower
+still.

@@ -21,6 +21,7 @@ pub fn checks_due(known: Knowledge, runs: Int) -> List<Check> {
     times_settled(known.trials, trial.point) >= runs or any check in result { check.trial == trial }
   }
 
+  ordered = widest_first(known)
   var due = List<Check>()
   for at, trial in known.edge {
     invariant every seen in known.edge[..at] {
@@ -29,31 +30,45 @@ pub fn checks_due(known: Knowledge, runs: Int) -> List<Check> {
 
     backing = backing_at(trial.point, known.trials)
     if backing < runs {
-      due.push(Check { trial, backing, stake: stake_of(trial, known) })
+      due.push(Check { trial, backing, stake: stake_of(trial, ordered, known) })
     }
   }
 
   due.sorted_by(check => (-check.stake, check.trial.point))
 }
 
+// The trials, from the one that settles the most. On many dials, taking them away in this order
+// cuts a stake into far fewer regions.
+fn widest_first(known: Knowledge) -> List<Trial> {
+  claim has_same_trials(result, known.trials)
+
+  var ranked = known.trials.map(trial => match trial.verdict {
+    :passed => (-known.whole.count_up_to(trial.point), trial)
+    :failed => (-known.whole.count_from(trial.point), trial)
+  })
+
+  ranked.sort_by_int(((rank, _)) => rank)
+  ranked.map(((_, trial)) => trial)
+}
+
 // How many points only the trials of this one's point settle. A trial that it hides would come back
 // to the edge without it, so they all count, and not just those on the edge.
-fn stake_of(trial: Trial, known: Knowledge) -> Int {
-  proved require known.trials.has(trial)
+fn stake_of(trial: Trial, ordered: [Trial], known: Knowledge) -> Int {
+  proved require known.trials.has(trial) and has_same_trials(ordered, known.trials)
   claim result == points_lost_without(trial.point, known) and result >= 0
 
   var left: List<Region> = [region_settled_by(trial, known.whole)]
-  for at, other in known.trials {
+  for at, other in ordered {
     invariant grid.all_have_dials(left, known.whole.spans.size)
     invariant every point: Point {
       times_covered(left, point) == Int(
         lies_in(point, known.whole)
           and follows(trial, point)
-          and not is_settled_without(trial.point, known.trials[..at], point)
+          and not is_settled_without(trial.point, ordered[..at], point)
       )
     }
 
-    proof one_more_trial(trial, known, at)
+    proof one_more_trial(trial, known, ordered, at)
 
     if other.verdict != trial.verdict or other.point == trial.point { continue }
     hole = region_settled_by(other, known.whole)
@@ -64,6 +79,11 @@ fn stake_of(trial: Trial, known: Knowledge) -> Int {
         if lies_in(point, hole) { times_covered(left, point) == 0 }
       }
     }
+  }
+
+  prove every point: Point {
+    is_settled_without(trial.point, ordered, point)
+      == is_settled_without(trial.point, known.trials, point)
   }
 
   proof stake_adds_up(trial, known, left)
@@ -90,6 +110,10 @@ pub spec fn points_lost_without(tried: [Int], known: Knowledge) -> Int {
   })
 }
 
+spec fn has_same_trials(a: [Trial], b: [Trial]) -> Bool {
+  (every trial in a { b.has(trial) }) and every trial in b { a.has(trial) }
+}
+
 spec fn is_settled_without(tried: [Int], trials: [Trial], point: [Int]) -> Bool {
   any trial in trials { trial.point != tried and follows(trial, point) }
 }
@@ -108,13 +132,13 @@ pub proof fn edge_has_least_backing(known: Knowledge, point: [Int], runs: Int) {
 }
 
 // Of the points that a trial settles, only another with the same verdict can settle any.
-proof fn one_more_trial(trial: Trial, known: Knowledge, at: Int) {
-  require known.trials.has(trial), 0 <= at < known.trials.size
+proof fn one_more_trial(trial: Trial, known: Knowledge, ordered: [Trial], at: Int) {
+  require known.trials.has(trial), 0 <= at < ordered.size, known.trials.has(ordered[at])
 
-  spec other = known.trials[at]
+  spec other = ordered[at]
   claim every point: Point {
-    is_settled_without(trial.point, known.trials[..at + 1], point)
-      == (is_settled_without(trial.point, known.trials[..at], point)
+    is_settled_without(trial.point, ordered[..at + 1], point)
+      == (is_settled_without(trial.point, ordered[..at], point)
         or (other.point != trial.point and follows(other, point)))
   }
 
