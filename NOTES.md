@@ -1,12 +1,14 @@
 # Notes
 
 ## Open questions about the spec
-- **Should trials keep their numbers when I save and resume?** We take it that they needn't, since
-  resuming works as it did. The new mapper numbers the standing trials from 1 and has no withdrawn
-  ones, so rule 11 holds within one mapper.
+- **What am I told when every setting that's still unknown is skipped?** The ticket doesn't say.
+  None of them may be proposed, and by rule 2 the search isn't over. So asking for a proposal fails
+  with `OnlySkippedLeft`, and none still means that every setting is settled. The price is that
+  `next_trial()` can now fail, so a caller that lists its own failures has to add or catch that one.
 
 ## Rules that must always hold
-A trial *stands* until it's withdrawn. Rules 1 to 8 speak of standing trials only.
+A trial *stands* until it's withdrawn. Rules 1 to 8 speak of standing trials only. A *stand-in* is
+the proposal that I get in place of one that I've skipped.
 
 1. I'm never asked to run a trial whose verdict follows from my earlier trials.
 2. I'm told that the search is over only when every setting is settled.
@@ -17,17 +19,23 @@ A trial *stands* until it's withdrawn. Rules 1 to 8 speak of standing trials onl
 5. What's listed as unknown is exactly what my trials leave open, with no setting listed twice.
 6. My trials aren't wasted. An ordinary proposal settles much of what remains, whichever way it
    goes: with 500 or fewer settings unknown, no other is sure to settle more than twice as many.
-   Any other proposal is a gamble, which settles much if it goes the likelier way.
+   A stand-in meets that bound among the settings that aren't skipped. Any other proposal is a
+   gamble, which settles much if it goes the likelier way. A stand-in is never a gamble.
 7. When I run each proposal and record its verdict, two gambles never come in a row. So with 500 or
    fewer unknown, at least one of any two proposals in a row meets rule 6's bound. That isn't owed
    across a withdrawal.
-8. The same dials and trials, in the same order, always give the same proposal. A verdict that's
-   rejected, or that settles nothing new, doesn't change it.
+8. The same dials, trials in order, and skipped settings always give the same proposal, whenever I
+   skipped them. A verdict that's rejected, or that settles nothing new, doesn't change it.
 9. A withdrawn trial settles nothing and conflicts with nothing. The map and the proposal are those
-   that my standing trials alone would give.
+   that my standing trials alone would give, with the same settings skipped.
 10. No check is due exactly when every settled setting's verdict follows from at least as many
     standing trials as I asked for.
-11. A trial's number never changes, and is never given to another.
+11. A trial's number never changes, and is never given to another. A resumed mapper numbers its
+    trials from 1.
+12. A skipped setting isn't proposed. If the one that I'd be offered with nothing skipped isn't
+    skipped, I'm still offered that one.
+13. A skip settles nothing. The report, the backing, the checks and the conflicts are those that my
+    standing trials alone would give.
 
 ## Other rules
 - With more than 500 settings unknown, there's no floor on what a proposal is sure to settle.
@@ -39,7 +47,8 @@ A trial *stands* until it's withdrawn. Rules 1 to 8 speak of standing trials onl
 - A curved edge across all the dials may take about a fifth more trials than it would with no
   gambles, and a few take more than that. A search that I stop early has settled nearly as much.
 - A gamble is only proposed if winning it would settle more than the ordinary proposal is sure to.
-- Where only one dial has several levels, a search takes no more trials than a binary search.
+- Where only one dial has several levels, a search takes no more trials than a binary search, unless
+  I skip a proposal.
 - A verdict that agrees with what's already known is accepted. It's numbered and kept as a trial,
   and settles nothing new.
 - Trials are numbered from 1, and a rejected verdict takes no number.
@@ -59,3 +68,11 @@ A trial *stands* until it's withdrawn. Rules 1 to 8 speak of standing trials onl
 - A check's stake is how many settings would become unknown if every trial of its setting were
   withdrawn.
 - A check isn't a proposal, and asking for checks or backing changes nothing.
+- Any setting on the dials may be skipped, proposed or not. Skipping it twice, or unskipping one
+  that isn't skipped, does nothing.
+- A skip isn't a trial, and takes no number. A setting stays skipped until I unskip it, even if it's
+  settled, I record its verdict, or I withdraw trials. It can still be listed as a check.
+- The skipped settings are listed by the first dial's levels, then the second's, and so on.
+- A skipped setting that's unknown counts toward what a trial would settle, and toward rule 6's 500.
+- A stand-in counts as a trial of my own in deciding when to gamble, since that goes by my trials
+  alone.
