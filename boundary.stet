@@ -20,6 +20,7 @@ import ./search/counting { is_between, points_in }
 import ./search/gambler { Gambler }
 import ./search/grid { is_no_higher }
 import ./search/knowledge { Knowledge, follows, is_settled }
+import ./search/skips { Skips }
 
 pub type Dial<Level: Key + Copy + Owned> = dials.Dial<Level>
 pub type DialError = dials.DialError
@@ -47,13 +48,15 @@ Conflict<Level: Key + Copy + Owned + Shown> is Shown {
 pub type Mapper<Level: Key + Copy + Owned> {
   panel: Panel<Level>,
   ledger: Ledger,
+  skips: Skips,
 
-  // These two have only seen the standing trials.
+  // These two have only seen the standing trials, and know nothing of the skips.
   known: Knowledge,
   gambler: Gambler,
 }
   claim @panel.spans_exactly(@known.whole)
   claim every entry in @ledger.entries { @panel.has_point(entry.trial.point) }
+  claim every point in @skips.points { @panel.has_point(point) }
 
   // A withdrawn trial settles nothing and conflicts with nothing.
   claim @known.trials == ledger.standing_in(@ledger.entries)
@@ -69,12 +72,13 @@ pub fn Mapper.new(declared: [Dial<Level>]) -> Mapper<Level> fails DialError {
     result.panel.is_made_of(declared) and result.ledger.entries.is_empty()
   }
 
-  claim if succeeds { result.is_as_if_resumed() }
+  claim if succeeds { result.is_as_if_resumed() and result.skips.points.is_empty() }
 
   panel = Panel.new(declared)
   Mapper {
     panel,
     ledger: Ledger.new(),
+    skips: Skips.new(),
     known: Knowledge.new(panel.whole()),
     gambler: Gambler.new(),
   }
@@ -151,7 +155,7 @@ pub fn Mapper.record(edit self, setting: [Level], verdict: Verdict)
         + [ledger.Entry { trial: @known.trials[before.size], status: :standing }]
   }
 
-  claim identical(@panel, old @panel)
+  claim identical(@panel, old @panel) and identical(@skips, old @skips)
 
   // All that a proposal is made from stays as it was, unless something new is settled.
   claim if not (old self).is_unknown(setting) {
@@ -188,7 +192,7 @@ pub fn Mapper.withdraw(edit self, numbers: [Int]) fails WithdrawalError {
   claim if fails WithdrawalError(error) { (old @ledger).is_first_fault(error, numbers) }
   claim if succeeds { @ledger.is_after_withdrawing(numbers, old @ledger) }
   claim if fails or numbers.is_empty() { identical(self, old self) }
-  claim identical(@panel, old @panel)
+  claim identical(@panel, old @panel) and identical(@skips, old @skips)
 
   if numbers.is_empty() { return }
   @ledger.withdraw(numbers)
@@ -206,6 +210,39 @@ pub fn Mapper.withdraw(edit self, numbers: [Int]) fails WithdrawalError {
     prove every earlier in @known.trials { not knowledge.contradicts(earlier, trial) }
     learn(trial, edit @known, edit @gambler) catch _ { never }
   }
+}
+
+// Keeps a setting from being proposed until it's unskipped. This isn't a trial, and settles
+// nothing.
+pub fn Mapper.skip(edit self, setting: [Level]) fails SettingError {
+  claim succeeds == (old @panel).has_setting(setting)
+  claim every other: List<Level> {
+    @is_skipped(other) == ((old self).is_skipped(other) or (succeeds and other == setting))
+  }
+
+  claim identical(self, Mapper { ..old self, skips: @skips })
+
+  @skips.add(@panel.point_of(setting))
+}
+
+// Lets a setting be proposed again, if it was skipped.
+pub fn Mapper.unskip(edit self, setting: [Level]) fails SettingError {
+  claim succeeds == (old @panel).has_setting(setting)
+  claim every other: List<Level> {
+    @is_skipped(other) == ((old self).is_skipped(other) and other != setting)
+  }
+
+  claim identical(self, Mapper { ..old self, skips: @skips })
+
+  @skips.remove(@panel.point_of(setting))
+}
+
+// The skipped settings, by the first dial's levels, then the second's, and so on.
+pub fn Mapper.skipped(self) -> List<List<Level>> {
+  claim every setting: List<Level> { result.has(setting) == @is_skipped(setting) }
+  claim every at in 1..result.size { @panel.locate(result[at - 1]) < @panel.locate(result[at]) }
+
+  @skips.points.map(point => @panel.setting_at(point))
 }
 
 // The verdict that follows from the trials so far, or none if the setting is still unknown.
@@ -383,6 +420,10 @@ fn Mapper.trial_numbered(self, number: Int) -> Trial<Level> {
 // Whether this is a setting of the dials, and no trial so far settles it.
 spec fn Mapper.is_unknown(self, setting: [Level]) -> Bool {
   @panel.has_setting(setting) and not is_settled(@known.trials, @panel.locate(setting))
+}
+
+spec fn Mapper.is_skipped(self, setting: [Level]) -> Bool {
+  @panel.has_setting(setting) and @skips.points.has(@panel.locate(setting))
 }
 
 // With 500 or fewer settings unknown, none is sure to settle more than twice as many as this one.

@@ -35,13 +35,16 @@ pub fn broker_holds(setting: [Int]) -> Bool {
   setting[0] <= 2000 and product_of(setting) <= 500_000
 }
 
-// Four trials, which leave [100, 64] and [1000, 1] unknown.
-pub fn four_trials() -> Mapper<Int> {
-  var mapper = Mapper<Int>.new([
+pub fn twelve_settings() -> Mapper<Int> {
+  Mapper.new([
     Dial { name: "users", levels: [10, 100, 1000] },
     Dial { name: "message KB", levels: [1, 4, 16, 64] },
   ])
+}
 
+// Four trials, which leave [100, 64] and [1000, 1] unknown.
+pub fn four_trials() -> Mapper<Int> {
+  var mapper = twelve_settings()
   mapper.record([100, 4], :passed)
   mapper.record([100, 16], :passed)
   mapper.record([1000, 4], :failed)
