@@ -531,7 +531,7 @@ proof fn half_as_good_in_settings<Level: Key + Copy + Owned>(
   require mapper.panel.has_setting(proposal)
   claim every other: List<Level> {
     if mapper.is_unknown(other)
-        and choice.is_half_as_good(mapper.panel.locate(proposal), mapper.known.unknown) {
+        and choice.is_half_as_good(mapper.panel.locate(proposal), mapper.known.unknown, []) {
       mapper.sure_to_settle(other) <= 2 * mapper.sure_to_settle(proposal)
     }
   } by {

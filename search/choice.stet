@@ -8,6 +8,7 @@ part proofs/choice
 
 import ./grid { Point, Position, Region, Span, times_covered, total_volume, volume, widths }
 import ./products { product }
+import ./skips { Skips }
 
 // These three only trade the time that a choice takes against how good it is.
 const largest_to_try = 16
@@ -32,31 +33,63 @@ pub fn next_point(unknown: [Region]) -> Point? {
   claim (result is none) == unknown.is_empty()
   claim if result is some(point) { times_covered(unknown, point) > 0 }
   claim if result is some(point) and total_volume(unknown) <= few_points {
-    is_half_as_good(point, unknown)
+    is_half_as_good(point, unknown, [])
   }
 
-  point = try climb(unknown)
+  centers = promising(unknown).map(at => unknown[at].center())
+  best_from(centers, unknown, Skips.new())
+}
+
+// Returns an unknown point that isn't skipped, or none if there isn't one. The skipped points are
+// still unknown, so they count toward what it would settle.
+pub fn stand_in(unknown: [Region], skips: Skips) -> Point? {
+  proved require unknown.is_empty() or is_searchable(unknown, unknown[0].spans.size)
+  claim if result is some(point) { is_candidate(point, unknown, skips.points) }
+  claim if result is none {
+    every point: Point { not is_candidate(point, unknown, skips.points) }
+  }
+
+  claim if result is some(point) and total_volume(unknown) <= few_points {
+    is_half_as_good(point, unknown, skips.points)
+  }
+
+  // Regions that are wholly skipped would crowd the others out of the few that are tried.
+  open = unknown.filter(region => skips.point_left_in(region) is not none)
+  starts = promising(open).filter_map(at => skips.point_left_in(open[at]))
+  best_from(starts, unknown, skips)
+}
+
+fn best_from(starts: [Point], unknown: [Region], skips: Skips) -> Point? {
+  proved require unknown.is_empty() or is_searchable(unknown, unknown[0].spans.size)
+  proved require every start in starts { is_candidate(start, unknown, skips.points) }
+  claim (result is none) == starts.is_empty()
+  claim if result is some(point) { is_candidate(point, unknown, skips.points) }
+  claim if result is some(point) and total_volume(unknown) <= few_points {
+    is_half_as_good(point, unknown, skips.points)
+  }
+
+  point = try climb(starts, unknown, skips)
   if grid.total_size(unknown) > few_points { return point }
-  at_least_half_as_good(point, unknown)
+  at_least_half_as_good(point, unknown, skips)
 }
 
 // Finds a point that scores well, by looking at only a few.
-fn climb(unknown: [Region]) -> Point? {
+fn climb(starts: [Point], unknown: [Region], skips: Skips) -> Point? {
   proved require unknown.is_empty() or is_searchable(unknown, unknown[0].spans.size)
-  claim (result is none) == unknown.is_empty()
-  claim if result is some(point) { times_covered(unknown, point) > 0 }
+  proved require every start in starts { is_candidate(start, unknown, skips.points) }
+  claim (result is none) == starts.is_empty()
+  claim if result is some(point) { is_candidate(point, unknown, skips.points) }
 
-  centers = (largest(unknown) + sampled(unknown)).map(at => unknown[at].center())
-  scores = centers.map(center => gain_at(center, unknown).score())
-  var point = copy centers[try scores.find_max_by(score => score)]
+  scores = starts.map(start => gain_at(start, unknown).score())
+  var point = copy starts[try scores.find_max_by(score => score)]
   for _ in 0..max_rounds {
-    // The point never leaves the unknown regions, however it moves.
-    invariant times_covered(unknown, point) > 0
+    // The point never leaves the unknown regions or lands on a skipped one, however it moves.
+    invariant is_candidate(point, unknown, skips.points)
 
     var has_moved = false
     for dial in 0..point.size {
       var moved = copy point
-      moved[dial] = best_position(sections_along(dial, point, unknown), point[dial])
+      moved[dial] = best_position(sections_along(dial, point, unknown), point, dial, skips)
 
       // A settled point scores 0, but with this test no slip in the scoring could propose one.
       if moved != point and unknown.any(region => region.has(moved)) {
@@ -71,11 +104,11 @@ fn climb(unknown: [Region]) -> Point? {
   point
 }
 
-// Keeps `start`, unless another unknown point is sure to settle more than twice as many.
-fn at_least_half_as_good(take start: Point, unknown: [Region]) -> Point {
+// Keeps `start`, unless another candidate is sure to settle more than twice as many.
+fn at_least_half_as_good(take start: Point, unknown: [Region], skips: Skips) -> Point {
   proved require is_searchable(unknown, start.size) and total_volume(unknown) <= few_points
-  claim result == old start or times_covered(unknown, result) > 0
-  claim is_half_as_good(result, unknown)
+  claim result == old start or is_candidate(result, unknown, skips.points)
+  claim is_half_as_good(result, unknown, skips.points)
 
   var best = start, to_beat = 2 * sure_gain(best, unknown), pending = copy unknown
 
@@ -83,14 +116,14 @@ fn at_least_half_as_good(take start: Point, unknown: [Region]) -> Point {
   for pass in 0..2 * few_points {
     invariant pending.sum(each => 2 * volume(each) - 1) <= 2 * few_points - pass
     invariant grid.all_have_dials(pending, (old start).size)
-    invariant best == old start or times_covered(unknown, best) > 0
+    invariant best == old start or is_candidate(best, unknown, skips.points)
     invariant every point: Point {
       times_covered(pending, point) <= times_covered(unknown, point)
     }
 
     invariant to_beat == 2 * least_reach(unknown, best)
     invariant every point: Point {
-      if times_covered(unknown, point) > 0 and times_covered(pending, point) == 0 {
+      if is_candidate(point, unknown, skips.points) and times_covered(pending, point) == 0 {
         least_reach(unknown, point) <= to_beat
       }
     }
@@ -107,12 +140,14 @@ fn at_least_half_as_good(take start: Point, unknown: [Region]) -> Point {
       pending.push(lower)
       pending.push(upper)
     } else {
-      best = region.lowest()
+      only = region.lowest()
       prove every point: Point {
-        if grid.lies_in(point, region) { point == best }
+        if grid.lies_in(point, region) { point == only }
       }
 
-      prove region.highest() == best
+      prove region.highest() == only
+      if skips.has(only) { continue }
+      best = only
       to_beat = 2 * sure_gain(best, unknown)
     }
   }
@@ -156,6 +191,14 @@ pub fn gain_if_failed(point: [Position], unknown: [Region]) -> Int {
   }
 
   gain
+}
+
+// The indexes of the regions that are worth starting from.
+fn promising(regions: [Region]) -> List<Int> {
+  proved require total_volume(regions) <= Int.max_value()
+  claim result.is_empty() == regions.is_empty() and every at in result { 0 <= at < regions.size }
+
+  largest(regions) + sampled(regions)
 }
 
 // The indexes of the largest regions.
@@ -249,10 +292,13 @@ fn gain_along(sections: [Section], position: Position) -> Gain {
   gain
 }
 
-// Looks for a higher score on both sides of `start`, in steps that halve.
-fn best_position(sections: [Section], start: Position) -> Position {
-  proved require are_summable(sections)
+// Looks for a higher score on both sides of the point, in steps that halve.
+fn best_position(sections: [Section], point: Point, dial: Size, skips: Skips) -> Position {
+  proved require are_summable(sections) and dial < point.size and not skips.points.has(point)
+  claim not skips.points.has(point.with_item_at(dial, result))
 
+  start = point[dial]
+  var moved = copy point
   var reach = Span { low: start, high: start }
   for section in sections { reach = reach.joined(section.span) }
 
@@ -262,7 +308,8 @@ fn best_position(sections: [Section], start: Position) -> Position {
     for position in [best - step, best + step] {
       if not reach.has(position) { continue }
       score = gain_along(sections, position).score()
-      if score > best_score { (best, best_score) = (position, score) }
+      moved[dial] = position
+      if score > best_score and not skips.has(moved) { (best, best_score) = (position, score) }
     }
   }
 
@@ -285,9 +332,14 @@ pub spec fn most_reach(unknown: [Region], point: [Int]) -> Int {
   max(grid.reach(unknown, :below, point), grid.reach(unknown, :above, point))
 }
 
-pub spec fn is_half_as_good(point: [Int], unknown: [Region]) -> Bool {
+// Whether a point is unknown, and isn't skipped.
+pub spec fn is_candidate(point: Point, unknown: [Region], skipped: [Point]) -> Bool {
+  times_covered(unknown, point) > 0 and not skipped.has(point)
+}
+
+pub spec fn is_half_as_good(point: [Int], unknown: [Region], skipped: [Point]) -> Bool {
   every other: Point {
-    if times_covered(unknown, other) > 0 {
+    if is_candidate(other, unknown, skipped) {
       least_reach(unknown, other) <= 2 * least_reach(unknown, point)
     }
   }

@@ -136,3 +136,46 @@ test "gains agree with a count of the points, and trials come close to the best"
 
   expect unknown_points(known).is_empty()
 }
+
+fn skipping(points: [Point]) -> Skips {
+  var skips = Skips.new()
+  for point in points { skips.add(point) }
+  skips
+}
+
+test "a stand-in moves up to the skipped points, and stops beside them" {
+  unknown = blank([1001]).unknown
+  expect stand_in(unknown, skipping([[500]])) is some([499] | [501])
+  expect stand_in(unknown, skipping([[499], [500], [501]])) is some([498] | [502])
+}
+
+test "a stand-in is found in a small region, when all the large ones are skipped" {
+  var unknown = List.filled_by(100, n => region_of([(10 * n, 10 * n + 9), (200 - n, 200 - n)]))
+  skips = skipping(List.filled_by(1000, x => [Position(x), Position(200 - x / 10)]))
+  expect stand_in(unknown, skips) is none
+
+  unknown.insert(each(0, 50, 100), region_of([(2000, 2000), (0, 0)]))
+  unknown.push(region_of([(1500, 1504), (50, 50)]))
+  expect stand_in(unknown, skips) == [1502, 50]
+}
+
+test "stand-ins come close to the best that's left, until every unknown point is skipped" (
+  shape: Shape,
+  seed: u16,
+) {
+  var known = blank(shape.map(side => Int(side))), coin = random.new(seed), skips = Skips.new()
+  while stand_in(known.unknown, skips) is some(point) {
+    points = unknown_points(known)
+    left = points.filter(other => not skips.points.has(other))
+    expect left.has(point)
+    gain = counted_gain(point, points)
+    expect left.all(other => 2 * gain.worst() >= counted_gain(other, points).worst())
+    if coin.chance(0.8) {
+      skips.add(point)
+    } else {
+      known.record(Trial { point, verdict: if coin.chance(0.5) { :passed } else { :failed } })
+    }
+  }
+
+  expect unknown_points(known).all(point => skips.points.has(point))
+}

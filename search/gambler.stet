@@ -38,7 +38,7 @@ pub fn Gambler.next_point(self, unknown: [Region]) -> Point? {
   claim if result is some(point)
       and not @has_bet_on(point)
       and total_volume(unknown) <= choice.few_points {
-    choice.is_half_as_good(point, unknown)
+    choice.is_half_as_good(point, unknown, [])
   }
 
   claim if result is some(point) and total_volume(unknown) <= choice.few_points {

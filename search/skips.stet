@@ -1,5 +1,5 @@
 // The points that the caller can't run.
-import ./grid { Point }
+import ./grid { Point, Region, lies_in, times_covered, volume }
 
 // They're kept in order, so that nothing can depend on when each one was skipped.
 pub type Skips { pub readonly points: List<Point> }
@@ -29,6 +29,36 @@ pub fn Skips.remove(edit self, point: Point) {
   }
 
   if @has(point) { _ = @points.remove(@place_of(point)) }
+}
+
+// A point of the region that isn't skipped. It's the center if that will do, and otherwise the
+// center of a half, or of a half of that, and so on.
+pub fn Skips.point_left_in(self, region: Region) -> Point? {
+  claim if result is some(point) { lies_in(point, region) and not @points.has(point) }
+  claim if result is none {
+    every point: Point {
+      if lies_in(point, region) { @points.has(point) }
+    }
+  }
+
+  var pending: List<Region> = [region]
+  loop {
+    decreases pending.sum(each => 2 * volume(each) - 1)
+    invariant every point: Point { times_covered(pending, point) <= Int(lies_in(point, region)) }
+    invariant every point: Point {
+      if lies_in(point, region) and times_covered(pending, point) == 0 { @points.has(point) }
+    }
+
+    part = try pending.pop()
+    center = part.center()
+    if not @has(center) { return center }
+
+    if part.spans.find_where(span => span.low < span.high) is some(dial) {
+      (lower, upper) = part.halves(dial)
+      pending.push(upper)
+      pending.push(lower)
+    }
+  }
 }
 
 // Where the point is in the list, or would go.
