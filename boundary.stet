@@ -45,6 +45,16 @@ Conflict<Level: Key + Copy + Owned + Shown> is Shown {
   }
 }
 
+// There's nothing to propose, yet the search isn't over: this many settings are unknown, and all of
+// them are skipped.
+pub data OnlySkippedLeft { count: Int }
+
+OnlySkippedLeft is Shown {
+  fn text(self) -> Text {
+    "only {@count.with_noun("skipped setting is", "skipped settings are")} still unknown"
+  }
+}
+
 pub type Mapper<Level: Key + Copy + Owned> {
   panel: Panel<Level>,
   ledger: Ledger,
@@ -85,32 +95,66 @@ pub fn Mapper.new(declared: [Dial<Level>]) -> Mapper<Level> fails DialError {
 }
 
 // Proposes a setting to try, or returns none if they're all settled. It proposes the same one until
-// a verdict settles something, or a trial is withdrawn.
-pub fn Mapper.next_trial(self) -> List<Level>? {
-  // A setting whose verdict follows from earlier trials is never proposed.
-  claim if result is some(setting) { @is_unknown(setting) }
+// a verdict settles something, a trial is withdrawn, or a setting is skipped or unskipped.
+pub fn Mapper.next_trial(self) -> List<Level>? fails OnlySkippedLeft {
+  // A setting that's skipped, or whose verdict follows from earlier trials, is never proposed.
+  claim if succeeds and result is some(setting) {
+    @is_unknown(setting) and not @is_skipped(setting)
+  }
 
-  // The search isn't over while any setting is unknown.
-  claim if result is none {
+  // The search isn't over while any setting is unknown, even one that's skipped.
+  claim if succeeds and result is none {
     every setting: List<Level> { not @is_unknown(setting) }
+  }
+
+  // It only fails when some settings are unknown, and every one of them is skipped.
+  claim if fails OnlySkippedLeft { count } {
+    count == @known.open_points().size > 0 and every setting: List<Level> {
+      if @is_unknown(setting) { @is_skipped(setting) }
+    }
+  }
+
+  // Skipping other settings doesn't change the proposal.
+  claim if @first_choice() is some(point) and not @skips.points.has(point) {
+    succeeds and result == @panel.setting_at(point)
   }
 
   // When few settings are left, none is sure to settle more than twice as many as the proposal,
   // unless it's a gamble.
-  claim if result is some(setting) and not @is_gamble(setting) { @meets_bound(setting) }
+  claim if succeeds and result is some(setting) and not @is_gamble(setting) {
+    @meets_bound(setting)
+  }
 
   // Even a gamble meets that bound with one of its verdicts.
-  claim if result is some(setting) and @known.open_points().size <= 500 {
+  claim if succeeds
+      and result is some(setting)
+      and not @is_stand_in(setting)
+      and @known.open_points().size <= 500 {
     every other: List<Level> {
       if @is_unknown(other) { @sure_to_settle(other) <= 2 * @could_settle(setting) }
     }
   }
 
   proof knowledge.unknown_adds_up(@known)
-  point = try @gambler.next_point(@known.unknown)
+  var point = try @first_choice()
+  if @skips.has(point) {
+    point = choice.stand_in(@known.unknown, @skips)
+      else fail OnlySkippedLeft { count: @unknown_count() }
+  }
+
   proposal = @panel.setting_at(point)
-  proof half_as_good_in_settings(self, proposal)
+  proof half_as_good_in_settings(
+    self,
+    proposal,
+    if @is_stand_in(proposal) { @skips.points } else { [] },
+  )
   proposal
+}
+
+// What would be proposed if nothing were skipped.
+fn Mapper.first_choice(self) -> grid.Point? {
+  proof knowledge.unknown_adds_up(@known)
+  @gambler.next_point(@known.unknown)
 }
 
 // Records the verdict of any setting, whether or not it was proposed. A call that fails changes
@@ -186,7 +230,8 @@ fn learn(trial: knowledge.Trial, edit known: Knowledge, edit gambler: Gambler)
 }
 
 // Takes back the trials with these numbers. The map and the proposals are then those of a new
-// mapper that was given the standing trials in order. A call that fails changes nothing.
+// mapper that was given the standing trials in order, and the same skips. A call that fails changes
+// nothing.
 pub fn Mapper.withdraw(edit self, numbers: [Int]) fails WithdrawalError {
   claim fails == any number in numbers { not (old @ledger).is_marked(number, :standing) }
   claim if fails WithdrawalError(error) { (old @ledger).is_first_fault(error, numbers) }
@@ -426,15 +471,22 @@ spec fn Mapper.is_skipped(self, setting: [Level]) -> Bool {
   @panel.has_setting(setting) and @skips.points.has(@panel.locate(setting))
 }
 
-// With 500 or fewer settings unknown, none is sure to settle more than twice as many as this one.
+// With 500 or fewer settings unknown, none is sure to settle more than twice as many as this one. A
+// stand-in is only compared with those that aren't skipped.
 internal spec fn Mapper.meets_bound(self, setting: [Level]) -> Bool {
   @known.open_points().size > 500 or every other: List<Level> {
-    if @is_unknown(other) { @sure_to_settle(other) <= 2 * @sure_to_settle(setting) }
+    if @is_unknown(other) and not (@is_stand_in(setting) and @is_skipped(other)) {
+      @sure_to_settle(other) <= 2 * @sure_to_settle(setting)
+    }
   }
 }
 
 internal spec fn Mapper.is_gamble(self, setting: [Level]) -> Bool {
-  @gambler.has_bet_on(@panel.locate(setting))
+  not @is_stand_in(setting) and @gambler.has_bet_on(@panel.locate(setting))
+}
+
+spec fn Mapper.is_stand_in(self, proposal: [Level]) -> Bool {
+  @first_choice() is some(point) and point != @panel.locate(proposal)
 }
 
 spec fn Mapper.may_gamble(self) -> Bool { not @gambler.bets.is_empty() }
@@ -527,11 +579,13 @@ spec fn Mapper.is_inside(self, setting: [Level], region: Region<Level>) -> Bool 
 proof fn half_as_good_in_settings<Level: Key + Copy + Owned>(
   mapper: Mapper<Level>,
   proposal: List<Level>,
+  left_out: [grid.Point],
 ) {
   require mapper.panel.has_setting(proposal)
   claim every other: List<Level> {
     if mapper.is_unknown(other)
-        and choice.is_half_as_good(mapper.panel.locate(proposal), mapper.known.unknown, []) {
+        and not left_out.has(mapper.panel.locate(other))
+        and choice.is_half_as_good(mapper.panel.locate(proposal), mapper.known.unknown, left_out) {
       mapper.sure_to_settle(other) <= 2 * mapper.sure_to_settle(proposal)
     }
   } by {

@@ -7,11 +7,11 @@ import ./boundary { Mapper, Verdict }
 pub fn follow_two_proposals(edit mapper: Mapper<Int>, verdict: Verdict) -> ProofOnly<Bool> {
   claim succeeds and result
 
-  first = mapper.next_trial() else return proof_only(true)
+  first = proposal_of(mapper) else return proof_only(true)
   spec first_was_gamble = mapper.is_gamble(first)
   spec first_met_bound = mapper.meets_bound(first)
   mapper.record(first, verdict)
-  second = mapper.next_trial() else return proof_only(true)
+  second = proposal_of(mapper) else return proof_only(true)
   proof_only(
     not (first_was_gamble and mapper.is_gamble(second))
       and (first_met_bound or mapper.meets_bound(second)),
@@ -23,7 +23,11 @@ pub fn record_nothing_new(edit mapper: Mapper<Int>, setting: [Int], verdict: Ver
   claim result
 
   is_new = (mapper.verdict_of(setting) is none) catch _ { false }
-  proposal = mapper.next_trial()
+  proposal = proposal_of(mapper)
   mapper.record(setting, verdict) catch _ {}
-  is_new or mapper.next_trial() == proposal
+  is_new or proposal_of(mapper) == proposal
+}
+
+fn proposal_of(mapper: Mapper<Int>) -> List<Int>? {
+  mapper.next_trial() catch _ { none }
 }

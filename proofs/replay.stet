@@ -1,5 +1,5 @@
-// Shows that a proposal depends on the dials and the standing trials, and on nothing else that has
-// happened. None of this is ever run.
+// Shows that a proposal depends on the dials, the standing trials and the skipped settings, and on
+// nothing else that has happened. None of this is ever run.
 part of boundary
 
 // Whether the mapper knows and bets just what a new one would, given its standing trials in order.
@@ -9,7 +9,8 @@ spec fn Mapper.is_as_if_resumed(self) -> Bool { is_replay(@known, @gambler) }
 pub proof fn only_standing_trials_count(a: Mapper<Int>, b: Mapper<Int>) {
   require a.is_as_if_resumed(), b.is_as_if_resumed()
   require identical(a.panel, b.panel), a.known.trials == b.known.trials
-  claim a.next_trial() == b.next_trial() and a.report() == b.report()
+  claim a.report() == b.report()
+  claim if a.skipped() == b.skipped() { a.next_trial() == b.next_trial() }
 
   prove a.known.whole == b.known.whole
 }

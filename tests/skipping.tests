@@ -1,6 +1,24 @@
 // Skips settings that can't be run.
-import boundary { Check, Conflict, Dial, Mapper, Trial }
-import ./searches { twelve_settings }
+import boundary { Check, Conflict, Dial, Mapper, OnlySkippedLeft, Trial }
+import ./searches { broker, broker_holds, follow, four_trials, mapper_of, twelve_settings }
+
+fn proposal(mapper: Mapper<Int>) -> List<Int> {
+  mapper.next_trial() else panic("the search is over")
+}
+
+test "a skipped proposal gives way to another, settles nothing, and comes back when unskipped" {
+  var mapper = twelve_settings()
+  expect mapper.next_trial() == [100, 4]
+
+  mapper.skip([100, 4])
+  stand_in = proposal(mapper)
+  expect stand_in is not ([100, 4] | [10, 1] | [1000, 64]) and mapper.next_trial() == stand_in
+  expect mapper.unknown_count() == 12 and mapper.trials().is_empty()
+  expect "{mapper.report()}" == "{twelve_settings().report()}"
+
+  mapper.unskip([100, 4])
+  expect mapper.next_trial() == [100, 4]
+}
 
 test "skipped settings are listed once each and in order, and must be on the dials" {
   var mapper = twelve_settings()
@@ -38,4 +56,74 @@ test "a skipped setting can be recorded, checked and withdrawn, and stays skippe
 
   mapper.withdraw([1])
   expect mapper.skipped() == [[100, 4]]
+}
+
+test "another trial can settle a skipped setting, and withdrawing it brings back the stand-in" {
+  var mapper = mapper_of([7])
+  mapper.skip([4])
+  stand_in = proposal(mapper)
+  expect stand_in is [2] | [3] | [5] | [6]
+
+  mapper.record([5], :passed)
+  expect mapper.verdict_of([4]) == :passed and mapper.backing_of([4]) == 1
+  expect mapper.next_trial() == [6]
+
+  mapper.withdraw([1])
+  expect mapper.next_trial() == stand_in
+}
+
+test "the search isn't called over while a skipped setting is unknown" {
+  var mapper = four_trials()
+  mapper.skip([10, 1])
+  mapper.skip([100, 64])
+  expect mapper.next_trial() == [1000, 1]
+
+  mapper.skip([1000, 1])
+  expect mapper.next_trial() fails OnlySkippedLeft { count: 2 }
+
+  mapper.unskip([100, 64])
+  expect mapper.next_trial() == [100, 64]
+  mapper.record([100, 64], :failed)
+  expect mapper.next_trial() fails OnlySkippedLeft { count: 1 }
+
+  mapper.record([1000, 1], :passed)
+  expect mapper.next_trial() is none and mapper.skipped() == [[10, 1], [1000, 1]]
+}
+
+test "the failure says how many skipped settings are unknown" {
+  expect "{OnlySkippedLeft { count: 1 }}" == "only 1 skipped setting is still unknown"
+  expect "{OnlySkippedLeft { count: 2 }}" == "only 2 skipped settings are still unknown"
+}
+
+test "the broker is mapped without driving a million KB, and can be resumed at each step" {
+  var mapper = broker(), unhindered = broker()
+  follow(edit unhindered, 1000, broker_holds)
+  while mapper.next_trial() is some(setting) {
+    var resumed = broker()
+    for skipped in reverse mapper.skipped() { resumed.skip(skipped) }
+    for trial in mapper.trials() { resumed.record(trial.setting, trial.verdict) }
+    expect resumed.next_trial() == setting
+
+    if setting[0] * setting[1] >= 1_000_000 {
+      mapper.skip(setting)
+    } else {
+      mapper.record(setting, if broker_holds(setting) { :passed } else { :failed })
+    }
+  }
+
+  expect mapper.trials()[..8] == unhindered.trials()[..8] and mapper.skipped().has([5000, 256, 1])
+  expect mapper.trials().size <= 51 and mapper.report() == unhindered.report()
+}
+
+test "a simple edge is still found quickly when its gamble is skipped" {
+  var mapper = mapper_of(List.filled(5, 8)), unhindered = copy mapper
+  follow(edit unhindered, 9, s => s[2] <= 4)
+  expect unhindered.next_trial() == [7, 8, 4, 8, 7]
+
+  mapper.skip([7, 8, 4, 8, 7])
+  follow(edit mapper, 35, s => s[2] <= 4)
+  expect mapper.next_trial() is none and mapper.trials()[..9] == unhindered.trials()
+  expect not mapper.trials().any(trial => trial.setting == [7, 8, 4, 8, 7])
+  expect mapper.report().highest_passing == [[8, 8, 4, 8, 8]]
+  expect mapper.report().lowest_failing == [[1, 1, 5, 1, 1]]
 }
