@@ -1,9 +1,17 @@
 // Compares the mapper with a model that is written from the spec, and looks at every setting.
-import boundary { Check, Conflict, Dial, Mapper, Report, Trial, Verdict }
+import boundary { Check, Conflict, Dial, Mapper, OnlySkippedLeft, Report, Trial, Verdict }
 
 type Side = Int where 1 <= it <= 4
 type Shape = List<Side> where 1 <= it.size <= 4 and it.sum() <= 12
-type Step = answer_proposal(Verdict) | volunteer(u8, Verdict) | withdraw(Picks)
+
+type Step =
+  | answer_proposal(Verdict)
+  | volunteer(u8, Verdict)
+  | withdraw(Picks)
+  | skip_proposal
+  | skip(u8)
+  | unskip(u8)
+
 type Picks = List<u8> where it.size <= 3
 
 type Setting = List<Int>
@@ -20,6 +28,7 @@ type Model {
   trials: List<Trial<Int>> = [],
   withdrawn: List<Trial<Int>> = [],
   last_number: Int = 0,
+  skipped: Set<Setting> = Set(),
 }
 
 fn Model.new(shape: Shape) -> Model {
@@ -51,6 +60,14 @@ fn Model.verdict_of(self, setting: Setting) -> Verdict? { @first_to_settle(setti
 fn Model.known_as(self, verdict: Verdict?) -> List<Setting> {
   @settings.filter(setting => @verdict_of(setting) == verdict)
 }
+
+fn Model.picked(self, pick: u8) -> Setting { @settings[Int(pick) % @settings.size] }
+
+fn Model.runnable(self) -> List<Setting> {
+  @known_as(none).filter(setting => not @skipped.has(setting))
+}
+
+fn Model.is_stuck(self) -> Bool { @runnable().is_empty() and not @known_as(none).is_empty() }
 
 fn Model.highest_passing(self) -> List<Setting> {
   passing = @known_as(:passed)
@@ -103,6 +120,36 @@ fn expect_report(report: Report<Int>, model: Model) {
   expect starts == model.settings.filter(setting => starts.has(setting))
 }
 
+fn sure_to_settle(setting: Setting, unknown: [Setting]) -> Int {
+  min(
+    unknown.count(other => is_no_harder(other, setting)),
+    unknown.count(other => is_no_harder(setting, other)),
+  )
+}
+
+// `fresh` has the same standing trials, and nothing skipped.
+fn expect_proposal(mapper: Mapper<Int>, model: Model, take fresh: Mapper<Int>) {
+  (unknown, runnable) = (model.known_as(none), model.runnable())
+  if model.is_stuck() {
+    expect mapper.next_trial() fails OnlySkippedLeft { count } and count == unknown.size
+    return
+  }
+
+  next = mapper.next_trial()
+  expect if next is some(setting) { runnable.has(setting) } else { unknown.is_empty() }
+  if fresh.next_trial() is some(first) and model.skipped.has(first) {
+    expect next is some(stand_in)
+      and runnable.all(
+        other => sure_to_settle(other, unknown) <= 2 * sure_to_settle(stand_in, unknown)
+      )
+  } else {
+    expect next == fresh.next_trial()
+  }
+
+  for setting in reverse model.skipped.keys() { fresh.skip(setting) }
+  expect next == fresh.next_trial()
+}
+
 fn record_in_both(edit mapper: Mapper<Int>, edit model: Model, setting: Setting, verdict: Verdict) {
   if model.first_to_settle(setting) is some(earlier) and earlier.verdict != verdict {
     before = copy mapper
@@ -135,11 +182,12 @@ test "the mapper agrees with the model after every step" (shape: Shape, steps: L
   var mapper = Mapper.new(dials), model = Model.new(shape)
   for step in steps {
     match step {
-      :answer_proposal(verdict) => if mapper.next_trial() is some(setting) {
+      :answer_proposal(verdict) => if not model.is_stuck()
+          and mapper.next_trial() is some(setting) {
         record_in_both(edit mapper, edit model, setting, verdict)
       }
       :volunteer(pick, verdict) => {
-        setting = copy model.settings[Int(pick) % model.settings.size]
+        setting = model.picked(pick)
         record_in_both(edit mapper, edit model, setting, verdict)
       }
       :withdraw(picks) => {
@@ -147,11 +195,22 @@ test "the mapper agrees with the model after every step" (shape: Shape, steps: L
         numbers = picks.map(pick => Int(pick) % (model.last_number + 2))
         withdraw_in_both(edit mapper, edit model, numbers)
       }
+      :skip_proposal => if not model.is_stuck() and mapper.next_trial() is some(setting) {
+        mapper.skip(setting)
+        model.skipped.add(setting)
+      }
+      :skip(pick) => {
+        mapper.skip(model.picked(pick))
+        model.skipped.add(model.picked(pick))
+      }
+      :unskip(pick) => {
+        mapper.unskip(model.picked(pick))
+        model.skipped.swap_remove(model.picked(pick))
+      }
     }
 
-    unknown = model.known_as(none)
-    expect if mapper.next_trial() is some(next) { unknown.has(next) } else { unknown.is_empty() }
-    expect mapper.unknown_count() == unknown.size
+    expect mapper.unknown_count() == model.known_as(none).size
+    expect mapper.skipped() == model.settings.filter(setting => model.skipped.has(setting))
     expect mapper.trials() == model.trials and mapper.withdrawn() == model.withdrawn
     for setting in model.settings {
       expect mapper.verdict_of(setting) == model.verdict_of(setting)
@@ -163,6 +222,7 @@ test "the mapper agrees with the model after every step" (shape: Shape, steps: L
 
     var fresh = Mapper.new(dials)
     for trial in model.trials { fresh.record(trial.setting, trial.verdict) }
-    expect mapper.next_trial() == fresh.next_trial() and mapper.report() == fresh.report()
+    expect mapper.report() == fresh.report()
+    expect_proposal(mapper, model, fresh)
   }
 }

@@ -307,3 +307,73 @@ test "on four kinds of edge, the first 60 proposals are sure to settle at least 
   var survey = Survey.new(sizes)
   expect survey.worst_share(60, setting => edge.passes(setting, sizes, 0.6)) >= 0.25
 }
+
+// Follows a search in which each proposal is skipped if it can't be run. Returns what each stand-in
+// was sure to settle, as a share of the most that any setting left would have.
+fn Survey.stand_in_shares(
+  edit self,
+  turns: Int,
+  edge: Edge,
+  can_run: fn([Int]) -> Bool,
+) -> List<F64> {
+  var shares = List<F64>(), unhindered = copy @mapper
+  for _ in 0..turns {
+    setting = (@mapper.next_trial() catch _ { none }) else break
+    if unhindered.next_trial() != setting {
+      var gains = @sure_gains()
+      for skipped in @mapper.skipped() { gains[@number_of(skipped)] = 0 }
+      share = F64(gains[@number_of(setting)]) / F64(gains.max() else panic("a grid has settings"))
+      expect share >= 0.5 or @mapper.unknown_count() > 500
+      shares.push(share)
+    }
+
+    if can_run(setting) {
+      verdict: Verdict = if edge.passes(setting, @sizes, 0.6) { :passed } else { :failed }
+      @record(setting, verdict)
+      unhindered.record(setting, verdict)
+    } else {
+      @mapper.skip(setting)
+    }
+  }
+
+  shares
+}
+
+// What a rig can't run.
+type Gap = scattered | high_corner | low_half | middle_band
+
+fn Gap.has(self, setting: [Int], sizes: [Int]) -> Bool {
+  match self {
+    :scattered => setting.sum(level => level * level) % 3 != 0
+    :high_corner => setting[0] >= sizes[0] / 2 and setting[1] >= sizes[1] / 2
+    :low_half => setting[0] <= sizes[0] / 2
+    :middle_band => (2 * setting.sum() - sizes.sum(size => size - 1)).abs() <= 3
+  }
+}
+
+test "with 500 or fewer unknown, a stand-in is sure to settle at least half of the most that's left" {
+  set_time_limit(120s)
+  (sizes, edge, gap) = (
+    small_shapes[each(0..small_shapes.size)],
+    each(Edge.additive, Edge.nowhere_passes),
+    each(Gap.all),
+  )
+  var survey = Survey.new(sizes)
+  _ = survey.stand_in_shares(400, edge, setting => not gap.has(setting, sizes))
+}
+
+test "on 2 to 12 dials, a stand-in is sure to settle a quarter of that, and on average three quarters" {
+  set_time_limit(120s)
+  var shares = List<F64>()
+  for sizes in wide_shapes + swept_shapes {
+    for gap in Gap.all {
+      var survey = Survey.new(sizes)
+      shares.append(survey.stand_in_shares(60, :additive, setting => not gap.has(setting, sizes)))
+    }
+  }
+
+  var total = 0.0
+  for share in shares { total += share }
+  expect total / F64(shares.size) >= 0.75
+  expect shares.all(share => share >= 0.25)
+}
