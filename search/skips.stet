@@ -32,7 +32,7 @@ pub fn Skips.remove(edit self, point: Point) {
 }
 
 // A point of the region that isn't skipped. It's the center if that will do, and otherwise the
-// center of a half, or of a half of that, and so on.
+// center of a half, or else of a quarter, and so on, so that it's no further out than it has to be.
 pub fn Skips.point_left_in(self, region: Region) -> Point? {
   claim if result is some(point) { lies_in(point, region) and not @points.has(point) }
   claim if result is none {
@@ -41,24 +41,41 @@ pub fn Skips.point_left_in(self, region: Region) -> Point? {
     }
   }
 
-  var pending: List<Region> = [region]
-  loop {
-    decreases pending.sum(each => 2 * volume(each) - 1)
-    invariant every point: Point { times_covered(pending, point) <= Int(lies_in(point, region)) }
+  var parts: List<Region> = [region]
+  while not parts.is_empty() {
+    decreases parts.sum(part => 2 * volume(part) - 1)
+    invariant every point: Point { times_covered(parts, point) <= Int(lies_in(point, region)) }
     invariant every point: Point {
-      if lies_in(point, region) and times_covered(pending, point) == 0 { @points.has(point) }
+      if lies_in(point, region) and times_covered(parts, point) == 0 { @points.has(point) }
     }
 
-    part = try pending.pop()
-    center = part.center()
-    if not @has(center) { return center }
+    var halves = List<Region>()
+    for at, part in parts {
+      invariant halves.sum(half => 2 * volume(half) - 1)
+        <= parts[..at].sum(done => 2 * volume(done) - 1) - at
+      invariant every point: Point {
+        times_covered(halves, point) <= times_covered(parts[..at], point)
+      }
 
-    if part.spans.find_where(span => span.low < span.high) is some(dial) {
-      (lower, upper) = part.halves(dial)
-      pending.push(upper)
-      pending.push(lower)
+      invariant every point: Point {
+        @points.has(point) or times_covered(halves, point) == times_covered(parts[..at], point)
+      }
+
+      center = part.center()
+      if not @has(center) { return center }
+
+      if part.spans.find_max_by(span => span.size()) is some(widest)
+          and part.spans[widest].size() > 1 {
+        (lower, upper) = part.halves(widest)
+        halves.push(lower)
+        halves.push(upper)
+      }
     }
+
+    parts = halves
   }
+
+  none
 }
 
 // Where the point is in the list, or would go.

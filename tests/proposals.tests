@@ -308,15 +308,15 @@ test "on four kinds of edge, the first 60 proposals are sure to settle at least 
   expect survey.worst_share(60, setting => edge.passes(setting, sizes, 0.6)) >= 0.25
 }
 
-// Follows a search in which each proposal is skipped if it can't be run. Returns what each stand-in
-// was sure to settle, as a share of the most that any setting left would have.
+// Follows a search from its start, and skips each proposal that can't be run. Returns what each
+// stand-in was sure to settle, as a share of the most that any setting left would have.
 fn Survey.stand_in_shares(
   edit self,
   turns: Int,
   edge: Edge,
   can_run: fn([Int]) -> Bool,
 ) -> List<F64> {
-  var shares = List<F64>(), unhindered = copy @mapper
+  var shares = List<F64>(), unhindered = Survey.new(@sizes).mapper
   for _ in 0..turns {
     setting = (@mapper.next_trial() catch _ { none }) else break
     if unhindered.next_trial() != setting {
@@ -351,6 +351,17 @@ fn Gap.has(self, setting: [Int], sizes: [Int]) -> Bool {
   }
 }
 
+fn Survey.skip_all(edit self, gap: Gap) {
+  var settings: List<List<Int>> = [[]]
+  for size in @sizes {
+    settings = settings.flat_map(start => List.filled_by(size, level => start + [Int(level)]))
+  }
+
+  for setting in settings {
+    if gap.has(setting, @sizes) { @mapper.skip(setting) }
+  }
+}
+
 test "with 500 or fewer unknown, a stand-in is sure to settle at least half of the most that's left" {
   set_time_limit(120s)
   (sizes, edge, gap) = (
@@ -362,13 +373,20 @@ test "with 500 or fewer unknown, a stand-in is sure to settle at least half of t
   _ = survey.stand_in_shares(400, edge, setting => not gap.has(setting, sizes))
 }
 
+type Skipping = as_proposed | beforehand
+
 test "on 2 to 12 dials, a stand-in is sure to settle a quarter of that, and on average three quarters" {
   set_time_limit(120s)
+  skipping = each(Skipping.all)
   var shares = List<F64>()
   for sizes in wide_shapes + swept_shapes {
     for gap in Gap.all {
       var survey = Survey.new(sizes)
-      shares.append(survey.stand_in_shares(60, :additive, setting => not gap.has(setting, sizes)))
+      if skipping is :beforehand { survey.skip_all(gap) }
+      turns = if skipping is :beforehand { 30 } else { 60 }
+      shares.append(
+        survey.stand_in_shares(turns, :additive, setting => not gap.has(setting, sizes))
+      )
     }
   }
 
