@@ -1,5 +1,5 @@
 // On 3 dials of 100,000 levels, 200 proposals are skipped in a row, and each is a good one. That
-// takes under 2 seconds. This is a script because a test's clock is simulated.
+// settles nothing, and takes under 2 seconds. This is a script because a test's clock is simulated.
 import boundary { Dial, Mapper }
 
 const top = 100_000
@@ -13,9 +13,11 @@ fn main() -> u8 {
   start = Clock.monotonic()
   levels = List.filled_by(top, level => level + 1)
   var mapper = Mapper<Int>.new(List.filled_by(3, n => Dial { name: "{n}", levels }))
+  before = mapper.report()
   for _ in 0..200 { mapper.skip(mapper.next_trial() else return 1) }
   taken = Clock.monotonic() - start
 
+  if mapper.report() != before { return 1 }
   skipped = mapper.skipped()
   least = skipped.map(setting => sure_to_settle(setting)).min() else return 1
   Console.print("{taken} to skip {skipped.size} proposals, each sure to settle {least} or more")
