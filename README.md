@@ -46,7 +46,7 @@ declared the dials.
 | Call | What it does |
 |-|-|
 | `Mapper.new(dials)` | Starts a search. Fails with a `DialError` if there are no dials, a dial has no levels, a name or a level is repeated, or there are 2^63 settings or more. |
-| `next_trial()` | Proposes a setting, or returns none when all are settled. |
+| `next_trial()` | Proposes a setting, or returns none when all are settled. Fails with `OnlySkippedLeft { count }` if some are unknown and you've skipped them all. |
 | `record(setting, verdict)` | Records `:passed` or `:failed` for any setting, proposed or not. Fails with `Conflict { earlier }` if that contradicts a standing trial, and with a `SettingError` if the setting isn't on the dials. |
 | `verdict_of(setting)` | The verdict that follows from the trials so far, or none. |
 | `unknown_count()` | How many settings are still unknown. |
@@ -56,9 +56,57 @@ declared the dials.
 | `withdrawn()` | The withdrawn trials, in the order of their numbers. |
 | `backing_of(setting)` | How many standing trials the setting's verdict follows from, or 0 if it's unknown. Fails with a `SettingError` if the setting isn't on the dials. |
 | `checks(runs)` | The settings to run again, so that every verdict has that much backing. Its list is `due`, and each has a `setting`, `verdict`, `backing` and `stake`. It prints as a table. |
+| `skip(setting)`, `unskip(setting)` | Keeps any setting from being proposed, or lets it be again. Skipping it twice, or unskipping one that isn't skipped, does nothing. Each fails with a `SettingError` if the setting isn't on the dials. |
+| `skipped()` | The skipped settings, by the first dial's levels, then the second's, and so on. |
 
-To resume a search, save the trials and record them in a new mapper. That one numbers them from 1,
-and has no withdrawn trials.
+To resume a search, save the trials and the skipped settings, and record and skip them in a new
+mapper. That one numbers the trials from 1, and has no withdrawn ones.
+
+## Skipping a setting that you can't run
+Skip it, and you're offered another unknown setting in its place, a *stand-in*. This maps the demo's
+broker on a rig that can't drive a million KB at once:
+
+```stet
+var mapper = Mapper<Int>.new([
+  Dial { name: "users", levels: [10, 50, 100, 500, 1000, 2000, 5000, 10_000] },
+  Dial { name: "message KB", levels: [1, 4, 16, 64, 256, 1024] },
+  Dial { name: "batch length", levels: [1, 10, 100, 1000] },
+])
+
+loop {
+  proposal = mapper.next_trial() catch stuck {
+    Console.print("the map isn't finished: {stuck}")
+    break
+  }
+
+  setting = proposal else break
+  if setting[0] * setting[1] >= 1_000_000 {
+    mapper.skip(setting)
+    continue
+  }
+
+  // Run your load test here.
+  held_up = setting[0] <= 2000 and setting[0] * setting[1] * setting[2] <= 500_000
+  mapper.record(setting, if held_up { :passed } else { :failed })
+}
+```
+
+That skips [5000, 256, 1], which a later trial settles, and ends after 42 trials with the same map
+as if nothing had been skipped.
+
+**A skip settles nothing,** so the edge can run through settings that you can't run. Once those are
+all that's unknown, `next_trial()` fails with `OnlySkippedLeft`, since none would mean that the
+search is over. The report lists them as unknown, and you can go on if you unskip or record one. If
+you skip nothing, it never fails.
+
+A skip isn't a trial, and takes no number. A setting stays skipped until you unskip it, even if
+it's settled, you record its verdict, or you withdraw trials. The checks take no notice of skips, so
+one that you recorded can be due.
+
+You only get a stand-in when the usual proposal is skipped, and it's never a gamble. It's often
+right next to that one, since a skip says nothing about its neighbors. So if a wide range is beyond
+your rig, leave those levels off the dials where you can. Otherwise you may have to skip each setting
+in it.
 
 ## Confirming the map
 A wrong verdict on a proposal is never rejected, since nothing contradicts it yet. If your trials
@@ -142,13 +190,16 @@ Some simple edges are still slow:
 ## What's proved
 A trial here is a standing one, unless it's said to be withdrawn.
 
-- A setting whose verdict follows from earlier trials is never proposed, and proposals only stop
-  when every setting is settled.
+- A setting that's skipped, or whose verdict follows from earlier trials, is never proposed.
+  `next_trial()` only returns none when every setting is settled. It fails exactly when some are
+  unknown and all of those are skipped, and says how many.
+- If the setting that you'd be offered with nothing skipped isn't skipped, you're offered that one.
 - When 500 or fewer settings are unknown, an ordinary proposal is sure to settle at least half as
   many as any other unknown setting is sure to. "Sure to" means whether it passes or fails. A gamble
-  would settle that many with at least one of its verdicts.
-- If you record a proposal's verdict and ask again, at least one of the two proposals is ordinary,
-  and keeps that bound.
+  would settle that many with at least one of its verdicts. A stand-in keeps the bound among the
+  settings that aren't skipped.
+- If you record a proposal's verdict and ask again, at least one of the two proposals is ordinary or
+  a stand-in, and keeps its bound.
 - A verdict that's rejected, or that settles nothing new, doesn't change the proposal.
 - No listed passing setting lies at or below another on every dial, and the same goes for the
   failing ones. Each had a trial with that verdict, and every trial follows from a listed one.
@@ -163,13 +214,17 @@ A trial here is a standing one, unless it's said to be withdrawn.
   the first such number and the reason, and changes nothing. Otherwise it withdraws just those
   trials.
 - A withdrawn trial settles nothing and conflicts with nothing. Two mappers with the same dials and
-  the same standing trials, in the same order, give the same report and the same proposal.
+  the same standing trials, in the same order, give the same report. If the same settings are
+  skipped, whenever that was done, they also give the same proposal.
+- `skip` and `unskip` change nothing but whether that one setting is skipped, and no other call
+  changes which are. `skipped()` lists just those, once each and in order.
 - A setting's backing, and a check's backing and stake, are what you'd get by counting one by one.
 - The checks are the highest passing and lowest failing settings with too little backing. None is
   due exactly when every settled setting's verdict follows from as many trials as you asked for.
 - `verdict_of` gives the verdict that follows from the trials, and none if there isn't one.
-- `Mapper.new` fails exactly in the cases that the table above lists, and `record`, `verdict_of` and
-  `backing_of` give a `SettingError` exactly when the setting isn't on the dials.
+- `Mapper.new` fails exactly in the cases that the table above lists, and `record`, `verdict_of`,
+  `backing_of`, `skip` and `unskip` give a `SettingError` exactly when the setting isn't on the
+  dials.
 - No call panics or runs forever: no index is out of range, and no count overflows.
 
 The proofs are checked for levels that are Ints, and rely on std's own claims. They don't limit time
@@ -182,9 +237,12 @@ first time.
   then. In the tests, on 2 to 12 dials, each is sure to settle at least a quarter of what the best
   one would, and early ones average about three quarters. Longer searches on many dials do worse:
   on 12 dials of 3 levels, the average can be under a half, and the worst a seventh.
-- How many trials a whole search takes, and so that gambles help and how often they're made. One
-  dial takes no more than a binary search. On small grids, searches average at most a tenth more
-  than weighing every unknown setting would.
+- How good a stand-in is while more than 500 are unknown. In the tests, on 2 to 12 dials, each is
+  sure to settle at least a quarter of what the best setting that isn't skipped would, and they
+  average over three quarters.
+- How many trials a whole search takes, and so that gambles help and how often they're made. With
+  nothing skipped, one dial takes no more than a binary search, and on small grids, searches average
+  at most a tenth more than weighing every unknown setting would.
 - That one of any two proposals in a row still keeps the bound if you also record trials of your own
   between them.
 - That merging keeps the list of unknown regions short.
@@ -195,7 +253,8 @@ first time.
 
 tests/model.tests compares the mapper with a plain model that looks at every setting,
 tests/proposals.tests compares each proposal with the best one, and tests/edges.tests counts the
-trials of whole searches. test/long_searches.stet times the checks and a withdrawal.
+trials of whole searches. test/long_searches.stet times the checks and a withdrawal, and
+test/many_skips.stet times 200 skips in a row.
 
 ## How far it scales
 No search can finish without trying every setting on the edge, so a large map takes many trials.
@@ -216,6 +275,10 @@ are from bench/main.stet:
 On each of those, listing the checks takes at most about half a second, and so does a withdrawal. A
 withdrawal goes through all the standing trials again, as resuming does, so withdraw several in one
 call.
+
+A stand-in takes about three times as long as the usual proposal, and longer if it has to look past
+many skipped settings: about half a second for a million. Skip a long list in the order that
+`skipped()` gives, since 100,000 settings take about 5 seconds in reverse, and 20 ms in order.
 
 A stake can take as much work as mapping the trials that its setting hides, and on many dials that's
 far more than it took to record them. Below one pass on 10 dials of 10 levels, 300 scattered
