@@ -11,8 +11,6 @@ pub proof fn only_standing_trials_count(a: Mapper<Int>, b: Mapper<Int>) {
   require a.is_as_if_resumed(), b.is_as_if_resumed()
   require identical(a.panel, b.panel), a.known.trials == b.known.trials
   claim a.report() == b.report()
-
-  prove a.known.whole == b.known.whole
 }
 
 // Which settings are skipped has a say in the proposal, but not when or in what order they were.

@@ -299,20 +299,18 @@ fn best_position(sections: [Section], point: Point, dial: Size, skips: Skips) ->
 
   start = point[dial]
   var moved = copy point
-  prove point.with_item_at(dial, start) == point
   var reach = Span { low: start, high: start }
   for section in sections { reach = reach.joined(section.span) }
 
   var best = start, best_score = gain_along(sections, start).score(), step = reach.size()
   while step > 1 {
     invariant moved.size == point.size and moved == point.with_item_at(dial, moved[dial])
+
+    // It steps over skipped points, but never onto one.
     invariant not skips.points.has(point.with_item_at(dial, best))
 
     step = step.ceil_div(2)
     for position in [best - step, best + step] {
-      invariant moved.size == point.size and moved == point.with_item_at(dial, moved[dial])
-      invariant not skips.points.has(point.with_item_at(dial, best))
-
       if not reach.has(position) { continue }
       score = gain_along(sections, position).score()
       moved[dial] = position
