@@ -193,13 +193,13 @@ A trial here is a standing one, unless it's said to be withdrawn.
 - A setting that's skipped, or whose verdict follows from earlier trials, is never proposed.
   `next_trial()` only returns none when every setting is settled. It fails exactly when some are
   unknown and all of those are skipped, and says how many.
-- If the setting that you'd be offered with nothing skipped isn't skipped, you're offered that one.
+- You only get a stand-in when the usual proposal is skipped. That the usual proposal is the one
+  you'd get with nothing skipped is only tested.
 - When 500 or fewer settings are unknown, an ordinary proposal is sure to settle at least half as
-  many as any other unknown setting is sure to. "Sure to" means whether it passes or fails. A gamble
-  would settle that many with at least one of its verdicts. A stand-in keeps the bound among the
-  settings that aren't skipped.
-- If you record a proposal's verdict and ask again, at least one of the two proposals is ordinary or
-  a stand-in, and keeps its bound.
+  many as the best unknown setting is sure to. "Sure to" means whether it passes or fails. A gamble
+  would settle that many with at least one of its verdicts. A stand-in is sure to settle at least
+  half as many as the best one that isn't skipped.
+- If you record a proposal's verdict and ask again, at most one of the two proposals is a gamble.
 - A verdict that's rejected, or that settles nothing new, doesn't change the proposal.
 - No listed passing setting lies at or below another on every dial, and the same goes for the
   failing ones. Each had a trial with that verdict, and every trial follows from a listed one.
@@ -229,8 +229,10 @@ A trial here is a standing one, unless it's said to be withdrawn.
 
 The proofs are checked for levels that are Ints, and rely on std's own claims. They don't limit time
 or memory, which a search with many dials can run out of (see below). Your own `stet prove` checks
-the package's internal preconditions again for your type of level, which can take a minute the
-first time.
+some of the package's code again for your type of level, which can take a minute the first time.
+
+**`stet release` now refuses a program that uses the package,** even when its `stet prove` passes.
+There it can't prove that a few of the package's lines never panic. REVIEWS.md has the details.
 
 ## What's only tested
 - How good the ordinary proposals are while more than 500 settings are unknown. There's no floor
@@ -243,8 +245,8 @@ first time.
 - How many trials a whole search takes, and so that gambles help and how often they're made. With
   nothing skipped, one dial takes no more than a binary search, and on small grids, searches average
   at most a tenth more than weighing every unknown setting would.
-- That one of any two proposals in a row still keeps the bound if you also record trials of your own
-  between them.
+- That one of any two proposals in a row is still sure to settle half as many as the best, with 500
+  or fewer unknown, if you also record trials of your own between them.
 - That merging keeps the list of unknown regions short.
 - The order of the report's lists and of the checks, and their printed forms. That no check is
   listed twice, and which `DialError` or `SettingError` you get.
