@@ -62,3 +62,67 @@ README.md said it's proved that you're offered the same setting as with nothing 
 one is skipped. In a scratch copy, I made `first_choice` stop gambling once anything is skipped. That
 breaks the rule, yet `stet prove` passed, and only the tests failed. README.md now says which part is
 proved.
+
+## 2027-01-07, second review, of ba35209
+The code hasn't changed since the review above, so its two bugs are still open. This one looked at
+wrong verdicts away from the demo's broker, at unskipping, and at dials of very different lengths.
+
+### Bugs, worst first
+**1. README.md's confirming loop takes thousands of runs on a simple edge, after one wrong verdict.**
+- Input: 3 dials of the levels 1 to 1,000, where a setting passes at or below [700, 300, 900].
+  Follow the loop under "Confirming the map", and say that run 7, [354, 644, 166], passed. Give every
+  other verdict truly.
+- Right answer: about a hundred runs. The loop takes 60 with no wrong verdict. NOTES.md says that
+  such an edge is found in few trials, README.md gives this loop for flaky trials, and its only
+  figure for one wrong verdict is 79 runs in place of 73. The same loop with the checks taken before
+  the proposals needs 112 runs, and 114 whichever one is wrong.
+- What it did: it took 2,656 runs, and trial 7 wasn't run again until run 2,651. The map was right.
+  For 31 of the 60 runs that could be the wrong one, it takes over 600. Smaller grids do it too:
+
+  | Dials | A setting passes | No wrong verdict | The wrong run | Runs |
+  |-|-|-:|-:|-:|
+  | 4 of 10 levels | at or below [7, 3, 9, 5] | 29 | 5 | 210 |
+  | 3 of 100 levels | at or below [70, 30, 90] | 44 | 4 | 678 |
+  | 6 of 10 levels | always | 9 | 1 | 1,963 |
+
+- It's far worse at README.md's rate of one run in fifty. On the dials of 1,000 levels, I flipped a
+  verdict whenever `rng.below(50) == 0`, with `random.new(seed)` for the seeds 1 to 21. Eight searches
+  took over 6,000 runs, and four of those (9, 16, 17 and 21) hadn't ended at 20,000. Five others
+  (1, 3, 6, 12 and 18) ended with a wrong map that was called confirmed, which README.md does warn
+  can happen. With the checks first, all 21 gave the right map in 112 to 118 runs.
+
+**2. Unskipping a long list takes minutes, in the order that `skipped()` gives.**
+- Input: one dial of the levels 1 to 1,000,000, with 100,001 and up skipped, which takes 0.2 s. Then,
+  as when a bigger rig arrives, `for setting in copy mapper.skipped() { mapper.unskip(setting) }`.
+- Right answer: under a second. Unskipping the same list in reverse takes 0.13 s. README.md speaks of
+  a million skipped settings, and says that this is the quick order to skip them in. It gives no
+  warning for `unskip`.
+- What it did: it took 370 s. On 3 dials of 100 levels, unskipping the 414,714 settings whose product
+  is 100,000 or more took 71 s, and 0.06 s in reverse.
+
+### For the owner to decide
+- **Should the checks come before the proposals?** That's how I got bug 1's right answer, but it runs
+  every trial twice, even when none is wrong: 112 runs for 60 there.
+- **Skipping a lowest failing setting is as costly as skipping the top one,** which the review above
+  lists. On 6 dials of 10 levels that pass at or below [7, 3, 9, 5, 6, 8], skipping
+  [1, 1, 1, 6, 1, 1] when it's proposed makes 42 trials into 1,225 before `OnlySkippedLeft`.
+- **Bringing in a full sweep is slow.** Recording every setting of dials of 100, 100 and 5 levels takes
+  2 s, and with 20 levels on the last it takes 41 s. I don't count it as a bug, since few users will
+  have 200,000 expensive trials.
+
+### What else I tried, and found right
+- 3,000 simple edges on 2 to 6 dials of 1 to 10,000 levels each, 600 of them after 30 or 300 earlier
+  results. The worst took about 4 times the trials that a binary search of each dial would.
+- 2,000 curved edges on dials of mixed lengths, against a build with no gambles. Of the 1,446 that both
+  finished in under 500 trials, 22 took over a fifth more, and the worst took 14 for 10. Stopped
+  after 10, 30 or 60 trials, each had settled at least 88% as much.
+- The gap with more than 500 unknown: a search through 1.2 million sets of up to 6 trials of my own,
+  for a bad proposal. The worst was sure to settle 40, where the best would settle 89.
+- The time of the checks, and of withdrawing a trial on the edge, after simple edges on 8 to 40 dials.
+  The checks took at most 20 ms, and a withdrawal about as long as the search or less.
+- In a project that added the package: saving the trials and skips as JSON and resuming, and levels
+  that are lists, records, Chars and the largest u64s. In the package, 1,000 dials of one level.
+- With nothing skipped, the bench's trial counts are those of 833af07, from before skipping, and five
+  timings of a search on 3 dials of 50 levels showed no slowdown.
+
+As the issue asked, I didn't check what README.md calls proved.
