@@ -1,0 +1,55 @@
+#!/bin/sh
+# Releases programs that use the package, in a new project, as its users do. Their release checks
+# the package's generic code again for their types, which nothing in this project can show.
+set -eu
+
+package=$PWD
+scratch=$(mktemp -d)
+trap 'rm -rf "$scratch"' EXIT
+stet new "$scratch/caller" tool empty > /dev/null
+cd "$scratch/caller"
+stet add "$package" load/boundary
+
+# Releases the program on standard input, which then has to print $1.
+release() {
+  cat > src/main.stet
+  stet release
+  out/main > "$scratch/printed"
+  printf '%s\n' "$1" | diff - "$scratch/printed"
+}
+
+# README.md's first block in the language $1.
+first_block() {
+  awk -v start="\`\`\`$1" 'inside && /^```/ { exit } inside; $0 == start { inside = 1 }' \
+    "$package/README.md"
+}
+
+first_block stet | release "$(first_block text)"
+
+release '                 disk    tls
+highest passing  ssd     on
+lowest failing   hdd     off
+unknown          (none)
+disk  tls  verdict  backing  stake
+hdd   off  failed   1        4
+ssd   on   passed   1        1' <<'END'
+import load/boundary { Dial, Mapper }
+
+fn main() {
+  var mapper = Mapper<Text>.new([
+    Dial { name: "disk", levels: ["ssd", "hdd", "tape"] },
+    Dial { name: "tls", levels: ["off", "on"] },
+  ])
+
+  mapper.record(["tape", "on"], :passed)
+  mapper.withdraw([1])
+  mapper.skip(["tape", "on"])
+  while mapper.next_trial() is some(setting) {
+    mapper.record(setting, if setting[0] == "ssd" { :passed } else { :failed })
+  }
+
+  mapper.unskip(["tape", "on"])
+  Console.print("{mapper.report()}")
+  Console.print("{mapper.checks(2)}")
+}
+END
