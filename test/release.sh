@@ -53,3 +53,41 @@ fn main() {
   Console.print("{mapper.checks(2)}")
 }
 END
+
+# Every call, with each kind of level that's given. slow/release_every_kind.sh gives many.
+kinds=${1:-'is_mapped<Query>(:scan, :join([:scan, :scan]))'}
+release '0 wrong' <<END
+import load/boundary { Conflict, Dial, Mapper }
+
+pub type Share = Decimal(2)
+pub type Percent = Int where 0 <= it <= 100
+pub type Cache = off | megabytes(Int) | named(Text)
+pub type Query = scan | join(List<Query>)
+pub data Machine { cores: Int, disk: Text }
+
+fn is_mapped<Level: Key + Copy + Owned>(easy: Level, hard: Level) -> Bool {
+  {
+    var mapper = Mapper<Level>.new([Dial { name: "dial", levels: [easy, hard] }])
+    mapper.skip([easy])
+    mapper.record([hard], :passed)
+    mapper.record([hard], :failed) catch Conflict { earlier } { mapper.withdraw([earlier.number]) }
+    for setting in copy mapper.skipped() { mapper.unskip(setting) }
+    while mapper.next_trial() is some(setting) {
+      mapper.record(setting, if setting == [easy] { :passed } else { :failed })
+    }
+
+    mapper.report().highest_passing == [[easy]]
+      and mapper.verdict_of([hard]) == :failed
+      and mapper.backing_of([hard]) == 1
+      and mapper.unknown_count() == 0
+      and mapper.checks(2).due.size == 2
+      and mapper.trials().size == 2
+      and mapper.withdrawn().size == 1
+  } catch _ { false }
+}
+
+fn main() {
+  results = [$kinds]
+  Console.print("{results.count(is_right => not is_right)} wrong")
+}
+END
