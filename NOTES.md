@@ -36,6 +36,7 @@ the proposal that I get in place of one that I've skipped.
     skipped, I'm still offered that one.
 13. A skip settles nothing. The report, the backing, the checks and the conflicts are those that my
     standing trials alone would give.
+14. A program that imports the package can be released, whatever its type of level. No call panics.
 
 ## Other rules
 - With more than 500 settings unknown, there's no floor on what a proposal is sure to settle.

@@ -228,11 +228,9 @@ A trial here is a standing one, unless it's said to be withdrawn.
 - No call panics or runs forever: no index is out of range, and no count overflows.
 
 The proofs are checked for levels that are Ints, and rely on std's own claims. They don't limit time
-or memory, which a search with many dials can run out of (see below). Your own `stet prove` checks
-some of the package's code again for your type of level, which can take a minute the first time.
-
-**`stet release` now refuses a program that uses the package,** even when its `stet prove` passes.
-There it can't prove that a few of the package's lines never panic. REVIEWS.md has the details.
+or memory, which a search with many dials can run out of (see below). Your own `stet prove` or
+`stet release` checks some of the package's code again for your type of level, which can take a
+minute the first time.
 
 ## What's only tested
 - How good the ordinary proposals are while more than 500 settings are unknown. There's no floor
@@ -251,7 +249,8 @@ There it can't prove that a few of the package's lines never panic. REVIEWS.md h
 - The order of the report's lists and of the checks, and their printed forms. That no check is
   listed twice, and which `DialError` or `SettingError` you get.
 - That the confirming loop finds a wrong verdict, and how many runs it takes.
-- Levels of other types.
+- Levels of other types, and that a program which uses the package can be released. test/release.sh
+  releases three, and slow/release_every_kind.sh one that makes every call with 14 kinds of level.
 
 tests/model.tests compares the mapper with a plain model that looks at every setting,
 tests/proposals.tests compares each proposal with the best one, and tests/edges.tests counts the

@@ -8,6 +8,9 @@ pub module
 part proofs/replay
 
 // A panic or a hang would lose a search whose trials were expensive.
+//
+// A user's release checks the generic functions again, and refuses a guard there whose proof needs
+// our claims. So keep such a guard in a function that doesn't depend on `Level`.
 must not panic
 must terminate
 
@@ -244,16 +247,23 @@ pub fn Mapper.withdraw(edit self, numbers: [Int]) fails WithdrawalError {
 
   // The unknown regions and the gambler's credit depend on the order of all the trials, so there's
   // no undoing just one.
-  (@known, @gambler) = (Knowledge.new(@panel.whole()), Gambler.new())
-  standing = @ledger.standing()
-  prove every trial in standing { (old @known).trials.has(trial) }
-  for at, trial in standing {
-    invariant @known.trials == standing[..at] and @panel.spans_exactly(@known.whole)
-    invariant is_replay(@known, @gambler)
+  learn_again(@ledger.standing(), edit @known, edit @gambler)
+}
 
-    // The standing trials agreed with each other before, so none of them is rejected now.
-    prove every earlier in @known.trials { not knowledge.contradicts(earlier, trial) }
-    learn(trial, edit @known, edit @gambler) catch _ { never }
+// Starts again, from some of the trials that were known before.
+fn learn_again(trials: [knowledge.Trial], edit known: Knowledge, edit gambler: Gambler) {
+  proved require every trial in trials { known.trials.has(trial) }
+  claim known.trials == trials and known.whole == old known.whole
+  claim is_replay(known, gambler)
+
+  (known, gambler) = (Knowledge.new(copy known.whole), Gambler.new())
+  for at, trial in trials {
+    invariant known.trials == trials[..at] and known.whole == old known.whole
+    invariant is_replay(known, gambler)
+
+    // These trials agreed with each other before, so none of them is rejected now.
+    prove every earlier in known.trials { not knowledge.contradicts(earlier, trial) }
+    learn(trial, edit known, edit gambler) catch _ { never }
   }
 }
 
@@ -455,10 +465,10 @@ fn Mapper.trials_marked(self, status: ledger.Status) -> List<Trial<Level>> {
 }
 
 fn Mapper.trial_numbered(self, number: Int) -> Trial<Level> {
-  require 1 <= number <= @ledger.entries.size
+  proved require 1 <= number <= @ledger.entries.size
   claim result.number == number and @is_recorded(result, @ledger.entries[number - 1].status)
 
-  trial = @ledger.entries[number - 1].trial
+  trial = @ledger.trial_numbered(number)
   Trial { number, setting: @panel.setting_at(trial.point), verdict: trial.verdict }
 }
 

@@ -121,7 +121,7 @@ pub fn Panel.names(self) -> List<Text> {
 pub fn Panel.whole(self) -> Region {
   claim @spans_exactly(result) and grid.is_countable(result)
 
-  Region { spans: @scales.map(scale => Span { low: 0, high: scale.levels.size - 1 }) }
+  Region { spans: @scales.map(scale => span_of(scale.levels.size)) }
 }
 
 pub fn Panel.point_of(self, setting: [Level]) -> Point fails SettingError {
@@ -141,11 +141,30 @@ pub fn Panel.point_of(self, setting: [Level]) -> Point fails SettingError {
   point
 }
 
-pub fn Panel.setting_at(self, point: [Position]) -> List<Level> {
+// It's inline so that a caller's guards know the size of the setting, with no need of a claim.
+pub inline fn Panel.setting_at(self, point: [Position]) -> List<Level> {
   proved require @has_point(point)
   claim @has_setting(result) and @locate(result) == point
 
-  List.filled_by(@scales.size, dial => @scales[dial].levels[point[dial]])
+  List.filled_by(@scales.size, dial => {
+    levels = @scales[dial].levels
+    levels[position_on(dial, point, levels.size)]
+  })
+}
+
+// These two keep their guards out of generic code. The top of boundary.stet says why.
+
+fn span_of(level_count: Size) -> Span {
+  proved require level_count > 0
+
+  Span { low: 0, high: level_count - 1 }
+}
+
+fn position_on(dial: Size, point: [Position], level_count: Size) -> Position {
+  proved require dial < point.size and point[dial] < level_count
+
+  position = point[dial]
+  if position < level_count { position } else { never }
 }
 
 // Whether a search can be made of these dials.

@@ -43,6 +43,12 @@ pub fn Ledger.withdraw(edit self, numbers: [Int]) fails WithdrawalError {
   for number in numbers { @entries[number - 1].status = :withdrawn }
 }
 
+pub fn Ledger.trial_numbered(self, number: Int) -> read Trial {
+  proved require 1 <= number <= @entries.size
+
+  @entries[number - 1].trial
+}
+
 // The numbers of the trials that stand, or of those that were withdrawn, from the lowest.
 pub fn Ledger.numbers(self, status: Status) -> List<Int> {
   claim every number: Int { result.has(number) == @is_marked(number, status) }
