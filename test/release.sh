@@ -26,13 +26,15 @@ first_block() {
 
 first_block stet | release "$(first_block text)"
 
-release '                 disk    tls
+tables='                 disk    tls
 highest passing  ssd     on
 lowest failing   hdd     off
 unknown          (none)
 disk  tls  verdict  backing  stake
 hdd   off  failed   1        4
-ssd   on   passed   1        1' <<'END'
+ssd   on   passed   1        1'
+
+release "$tables" <<'END'
 import load/boundary { Dial, Mapper }
 
 fn main() {
@@ -45,13 +47,19 @@ fn main() {
   mapper.withdraw([1])
   mapper.skip(["tape", "on"])
   while mapper.next_trial() is some(setting) {
-    mapper.record(setting, if setting[0] == "ssd" { :passed } else { :failed })
+    mapper.record(setting, if setting.has("ssd") { :passed } else { :failed })
   }
 
   mapper.unskip(["tape", "on"])
   Console.print("{mapper.report()}")
   Console.print("{mapper.checks(2)}")
 }
+END
+
+# That program can rule out panics itself, which has all of the package's guards proved again.
+release "$tables" <<END
+must not panic
+$(cat src/main.stet)
 END
 
 # Every call, with each kind of level that's given. slow/release_every_kind.sh gives many.
@@ -87,7 +95,10 @@ fn is_mapped<Level: Key + Copy + Owned>(easy: Level, hard: Level) -> Bool {
 }
 
 fn main() {
-  results = [$kinds]
+  var results: List<Bool> = [$kinds]
+
+  // The package has to avoid this call, but its users don't.
+  results.sort_by_int(is_right => Int(is_right))
   Console.print("{results.count(is_right => not is_right)} wrong")
 }
 END
