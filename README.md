@@ -230,7 +230,8 @@ A trial here is a standing one, unless it's said to be withdrawn.
 The proofs are checked for levels that are Ints, and rely on std's own claims. They don't limit time
 or memory, which a search with many dials can run out of (see below). Your own `stet prove` or
 `stet release` checks some of the package's code again for your type of level, which can take a
-minute the first time.
+minute the first time. Your program can say `must not panic` too, but then Stet refuses the package's
+calls if you also call `sort_by_int` or `unicode.format_table`.
 
 ## What's only tested
 - How good the ordinary proposals are while more than 500 settings are unknown. There's no floor
@@ -250,7 +251,7 @@ minute the first time.
   listed twice, and which `DialError` or `SettingError` you get.
 - That the confirming loop finds a wrong verdict, and how many runs it takes.
 - Levels of other types, and that a program which uses the package can be released. test/release.sh
-  releases three, and slow/release_every_kind.sh one that makes every call with 14 kinds of level.
+  releases four, and slow/release_every_kind.sh one that makes every call with 14 kinds of level.
 
 tests/model.tests compares the mapper with a plain model that looks at every setting,
 tests/proposals.tests compares each proposal with the best one, and tests/edges.tests counts the

@@ -9,8 +9,9 @@ part proofs/replay
 
 // A panic or a hang would lose a search whose trials were expensive.
 //
-// A user's release checks the generic functions again, and refuses a guard there whose proof needs
-// our claims. So keep such a guard in a function that doesn't depend on `Level`.
+// A user's release proves the guards of generic functions again, or all of ours if it has this line
+// too. It can't use our claims for that once its program calls `sort_by_int` or `format_table`. So
+// don't call those, and keep a guard that needs a claim in a function that has no `Level`.
 must not panic
 must terminate
 

@@ -43,7 +43,7 @@ Report<Level: Key + Copy + Owned + Shown> is Shown {
     add_section(edit rows, "highest passing", @highest_passing.map(setting => level_cells(setting)))
     add_section(edit rows, "lowest failing", @lowest_failing.map(setting => level_cells(setting)))
     add_section(edit rows, "unknown", @unknown.map(region => region.range_cells()))
-    unicode.format_table(rows, []).trim_suffix("\n")
+    aligned(rows)
   }
 }
 
@@ -58,7 +58,7 @@ Checks<Level: Key + Copy + Owned + Shown> is Shown {
       )
     }
 
-    unicode.format_table(rows, []).trim_suffix("\n")
+    aligned(rows)
   }
 }
 
@@ -74,6 +74,44 @@ fn add_row(edit rows: List<List<Text>>, title: Str, cells: [Text]) {
   var row: List<Text> = [title]
   row.extend(cells)
   rows.push(row)
+}
+
+// This is what `unicode.format_table` gives, less the last newline. The top of boundary.stet says
+// why that isn't called.
+fn aligned(rows: [List<Text>]) -> Text {
+  shown = rows.map(row => row.map(cell => printable(cell)))
+  var widths = List<Int>()
+  for at, row in shown {
+    invariant every done in 0..at { shown[done].size <= widths.size }
+
+    widths.grow_to(row.size, 0)
+    for column, cell in row {
+      widths[column] = max(widths[column], unicode.display_width(cell))
+    }
+  }
+
+  lines = shown.map(row => {
+    last = row.find_last_where(cell => not cell.is_empty()) else 0
+    var line = ""
+    for column, cell in row {
+      line.add(if column < last { unicode.pad_end(cell, widths[column]) + "  " } else { cell })
+    }
+
+    line
+  })
+
+  lines.join("\n")
+}
+
+// Marks of direction are left out, and any other character that could break the table is replaced.
+fn printable(cell: Str) -> Text {
+  var shown = ""
+  for char in cell.chars {
+    if char is '\u{200e}' | '\u{200f}' | '\u{61c}' { continue }
+    shown.push_char(if char.is_unsafe_to_print() { '\u{fffd}' } else { char })
+  }
+
+  shown
 }
 
 fn level_cells<Level: Shown>(setting: [Level]) -> List<Text> { setting.map(level => "{level}") }

@@ -47,7 +47,7 @@ fn widest_first(known: Knowledge) -> List<Trial> {
     :failed => (-known.whole.count_from(trial.point), trial)
   })
 
-  ranked.sort_by_int(((rank, _)) => rank)
+  ranked.sort_by(((rank, _)) => rank)
   ranked.map(((_, trial)) => trial)
 }
 

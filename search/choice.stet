@@ -207,7 +207,7 @@ fn largest(regions: [Region]) -> List<Int> {
   claim result.is_empty() == regions.is_empty() and every at in result { 0 <= at < regions.size }
 
   var ranked = List.filled_by(regions.size, at => (-regions[at].size(), at))
-  ranked.sort_by_int(((rank, _)) => rank)
+  ranked.sort_by(((rank, _)) => rank)
   ranked.first_items(largest_to_try).map(((_, at)) => at)
 }
 

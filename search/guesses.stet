@@ -193,7 +193,7 @@ fn Evidence.main_suspects(self, failure: Point) -> List<Size> {
 
   var suspects = @dials.map(dial => (failure[dial] - @cleared[dial], dial))
   suspects.retain(((excess, _)) => excess > 0)
-  suspects.sort_by_int(((excess, _)) => excess)
+  suspects.sort_by(((excess, _)) => excess)
   suspects.last_items(max(suspects.size / 2, 1)).map(((_, dial)) => dial)
 }
 
