@@ -1,7 +1,7 @@
 // Finds the runs that are worth repeating.
 import boundary { Check, Conflict, Dial, Mapper }
 import random
-import ./searches { broker, broker_holds, follow, four_trials, mapper_of }
+import ./searches { broker, broker_holds, follow, four_trials, is_within, mapper_of }
 
 test "a setting's backing counts the standing trials that its verdict follows from" {
   var mapper = four_trials()
@@ -86,22 +86,45 @@ test "the checks print as a table" {
 
 data Confirmed { mapper: Mapper<Int>, runs: Int = 0, checks: Int = 0 }
 
-// Maps the broker until no check is due for `wanted` runs. `is_wrong` is given each run's number,
-// from 1, and its setting.
-fn confirm_broker(wanted: Int, is_wrong: fn(Int, [Int]) -> Bool) -> Confirmed {
-  var mapper = broker(), runs = 0, checks = 0
+// README.md's confirming loop, until no check is due for `wanted` runs. `is_wrong` is given each
+// run's number, from 1, and its setting.
+fn confirm(
+  take mapper: Mapper<Int>,
+  wanted: Int,
+  passes: fn([Int]) -> Bool,
+  is_wrong: fn(Int, [Int]) -> Bool,
+) -> Confirmed {
+  var runs = 0, checks = 0
   loop {
-    proposal = mapper.next_trial()
-    setting = proposal else mapper.checks(wanted).due.first()?.setting else break
+    setting = mapper.next_trial() else mapper.checks(wanted).due.first()?.setting else break
     runs += 1
-    checks += Int(proposal is none)
-    passed = broker_holds(setting) != is_wrong(runs, setting)
+    checks += Int(mapper.verdict_of(setting) is not none)
+    passed = passes(setting) != is_wrong(runs, setting)
     mapper.record(setting, if passed { :passed } else { :failed }) catch Conflict { earlier } {
       mapper.withdraw([earlier.number])
     }
   }
 
   Confirmed { mapper, runs, checks }
+}
+
+fn confirm_broker(wanted: Int, is_wrong: fn(Int, [Int]) -> Bool) -> Confirmed {
+  confirm(broker(), wanted, broker_holds, is_wrong)
+}
+
+// Confirms the true map of 3 dials of 1,000 levels, each of which has a limit.
+fn runs_on_long_dials(is_wrong: fn(Int) -> Bool) -> Int {
+  blank = mapper_of([1000, 1000, 1000])
+  confirmed = confirm(blank, 2, s => is_within(s, [700, 300, 900]), (run, _) => is_wrong(run))
+  report = confirmed.mapper.report()
+  expect report.highest_passing == [[700, 300, 900]]
+  expect report.lowest_failing == [[1, 1, 901], [1, 301, 1], [701, 1, 1]]
+  confirmed.runs
+}
+
+test "3 dials of 1,000 levels are confirmed within 130 runs, whichever one is wrong, if any" {
+  wrong_run = each(0..=130)
+  expect runs_on_long_dials(run => run == wrong_run) <= 130
 }
 
 test "confirming the broker takes 73 runs, of which 30 are checks" {

@@ -16,6 +16,10 @@ pub fn follow(edit mapper: Mapper<Int>, budget: Int, passes: fn([Int]) -> Bool) 
   }
 }
 
+pub fn is_within(setting: [Int], limits: [Int]) -> Bool {
+  every dial in 0..limits.size { setting[dial] <= limits[dial] }
+}
+
 pub fn product_of(levels: [Int]) -> Int {
   var product = 1
   for level in levels { product *= level }
