@@ -1,7 +1,7 @@
 // Finds the runs that are worth repeating.
 import boundary { Check, Conflict, Dial, Mapper }
 import random
-import ./searches { broker, broker_holds, follow, four_trials, is_within, mapper_of }
+import ./searches { broker, broker_holds, follow, four_trials, is_within, mapper_of, product_of }
 
 test "a setting's backing counts the standing trials that its verdict follows from" {
   var mapper = four_trials()
@@ -125,6 +125,28 @@ fn runs_on_long_dials(is_wrong: fn(Int) -> Bool) -> Int {
 test "3 dials of 1,000 levels are confirmed within 130 runs, whichever one is wrong, if any" {
   wrong_run = each(0..=130)
   expect runs_on_long_dials(run => run == wrong_run) <= 130
+}
+
+type LevelCount = Int where 1 <= it <= 12
+type Grid = List<LevelCount> where 1 <= it.size <= 3
+
+test "on any edge, one wrong verdict costs at most two runs, and doesn't change the map" (
+  grid: Grid,
+  is_curved: Bool,
+  seed: u16,
+) {
+  var coin = random.new(seed)
+  blank = mapper_of(grid.map(count => Int(count)))
+  limits = grid.map(count => 1 + coin.below(count))
+  sound = confirm(blank, 2, s => is_under_edge(s, limits, is_curved), (_, _) => false)
+
+  wrong_run = 1 + coin.below(sound.runs)
+  flaky = confirm(blank, 2, s => is_under_edge(s, limits, is_curved), (run, _) => run == wrong_run)
+  expect flaky.runs <= sound.runs + 2 and flaky.mapper.report() == sound.mapper.report()
+}
+
+fn is_under_edge(setting: [Int], limits: [Int], is_curved: Bool) -> Bool {
+  if is_curved { product_of(setting) <= product_of(limits) } else { is_within(setting, limits) }
 }
 
 test "confirming the broker takes 73 runs, of which 30 are checks" {
