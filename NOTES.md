@@ -68,6 +68,8 @@ the proposal that I get in place of one that I've skipped.
   levels, then the second's, and so on, whatever the verdict.
 - A check's stake is how many settings would become unknown if every trial of its setting were
   withdrawn.
+- README.md's loop for flaky trials finds a wrong verdict within a few runs, and may run every trial
+  twice to do so.
 - A check isn't a proposal, and asking for checks or backing changes nothing.
 - Any setting on the dials may be skipped, proposed or not. Skipping it twice, or unskipping one
   that isn't skipped, does nothing.

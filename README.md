@@ -110,12 +110,13 @@ in it.
 
 ## Confirming the map
 A wrong verdict on a proposal is never rejected, since nothing contradicts it yet. If your trials
-are flaky, run the checks too, and withdraw any trial that doesn't hold up. With `Conflict` added to
-the import, this takes the place of the loop above:
+are flaky, run any check that's due before you ask for a proposal, and withdraw any trial that
+doesn't hold up. With `Conflict` added to the import, this takes the place of the first example's
+loop:
 
 ```stet
 loop {
-  setting = mapper.next_trial() else mapper.checks(2).due.first()?.setting else break
+  setting = mapper.checks(2).due.first()?.setting else mapper.next_trial() else break
   held_up = setting[0] * setting[1] <= 1000  // Run your load test here.
   mapper.record(setting, if held_up { :passed } else { :failed }) catch Conflict { earlier } {
     mapper.withdraw([earlier.number])
@@ -139,12 +140,17 @@ After a withdrawal, the map and the proposals are those of a new mapper that was
 trials in order, so a finished search can reopen. The other trials keep their numbers, and verdicts
 that were rejected don't come back. The package never withdraws a trial by itself.
 
-On the demo's broker the loop takes 73 runs, of which 30 are checks. If any one of them gives the
-wrong verdict, it takes at most 79 and ends with the same map.
+**When no run is wrong, the loop runs every trial twice.** That's 86 runs for the 43 trials of the
+demo's broker, and 112 on 3 dials of 1,000 levels that pass at or below [700, 300, 900]. One wrong
+verdict is found by the next run at the latest, costs two more runs, and doesn't change the map.
+With every tenth run wrong, those dials take 138.
+
+Leaving the checks until the map is finished takes fewer runs if none is wrong, which is 60 on those
+dials. But after one wrong verdict it maps a false edge first, and that can take thousands.
 
 **A wrong verdict that's repeated as often as you ask for gets confirmed.** Asking for more runs
 makes that rarer, but can't catch a test that's wrong every time. With one run in fifty wrong at
-random, 125 of 200 maps of the broker were wrong with no checks, 8 with checks for 2 runs, and none
+random, 125 of 200 maps of the broker were wrong with no checks, 4 with checks for 2 runs, and none
 with checks for 3.
 
 ## Gambles

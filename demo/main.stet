@@ -5,7 +5,7 @@ import boundary { Conflict, Dial, Mapper, Verdict }
 const budget = 30
 
 // After that, this run gives the wrong verdict, as a real one now and then would.
-const flaky_run = 33
+const flaky_run = 59
 
 fn run_trial(users: Int, message_kb: Int, batch_length: Int) -> Verdict {
   buffered_kb = users * message_kb * batch_length
@@ -16,7 +16,7 @@ fn run_trial(users: Int, message_kb: Int, batch_length: Int) -> Verdict {
 fn confirm(edit mapper: Mapper<Int>) {
   var run = mapper.trials().size
   loop {
-    setting = mapper.next_trial() else mapper.checks(2).due.first()?.setting else break
+    setting = mapper.checks(2).due.first()?.setting else mapper.next_trial() else break
     run += 1
     var verdict = run_trial(setting[0], setting[1], setting[2])
     if run == flaky_run {

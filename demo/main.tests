@@ -17,7 +17,7 @@ test "the demo maps most of its settings, and rejects the flaky run" {
 test "the demo's checks find its wrong verdict, which is then withdrawn" {
   printed = output()
   expect printed.contains(
-    "[10, 256, 100] passed, so trial 33 is withdrawn\nconfirmed after 75 runs\n"
+    "[2000, 1, 100] passed, so trial 59 is withdrawn\nconfirmed after 80 runs\n"
   )
   expect printed.contains("\nunknown          (none)\n")
 }

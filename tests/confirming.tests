@@ -96,7 +96,7 @@ fn confirm(
 ) -> Confirmed {
   var runs = 0, checks = 0
   loop {
-    setting = mapper.next_trial() else mapper.checks(wanted).due.first()?.setting else break
+    setting = mapper.checks(wanted).due.first()?.setting else mapper.next_trial() else break
     runs += 1
     checks += Int(mapper.verdict_of(setting) is not none)
     passed = passes(setting) != is_wrong(runs, setting)
@@ -127,6 +127,20 @@ test "3 dials of 1,000 levels are confirmed within 130 runs, whichever one is wr
   expect runs_on_long_dials(run => run == wrong_run) <= 130
 }
 
+test "they're confirmed within 170 runs if every tenth is wrong" {
+  expect runs_on_long_dials(run => run % 10 == 0) <= 170
+}
+
+test "whichever run is wrong, other simple edges are confirmed in few runs too" {
+  (limits, most_runs) = each(([10, 10, 10, 10, 10, 10][..], 30), ([7, 3, 9, 5][..], 60))
+  var sound = mapper_of(List.filled(limits.size, 10))
+  wrong_run = each(0..=most_runs)
+  confirmed = confirm(sound, 2, s => is_within(s, limits), (run, _) => run == wrong_run)
+
+  follow(edit sound, 1000, s => is_within(s, limits))
+  expect confirmed.runs <= most_runs and confirmed.mapper.report() == sound.report()
+}
+
 type LevelCount = Int where 1 <= it <= 12
 type Grid = List<LevelCount> where 1 <= it.size <= 3
 
@@ -149,18 +163,18 @@ fn is_under_edge(setting: [Int], limits: [Int], is_curved: Bool) -> Bool {
   if is_curved { product_of(setting) <= product_of(limits) } else { is_within(setting, limits) }
 }
 
-test "confirming the broker takes 73 runs, of which 30 are checks" {
+test "confirming the broker takes 86 runs, of which 43 are checks" {
   confirmed = confirm_broker(2, (_, _) => false)
-  expect confirmed.runs == 73 and confirmed.checks == 30
+  expect confirmed.runs == 86 and confirmed.checks == 43
 }
 
-test "whichever run gives the wrong verdict, the same map is confirmed within 79 runs" {
+test "whichever run gives the wrong verdict, the same map is confirmed within 88 runs" {
   var sound = broker()
   follow(edit sound, 1000, broker_holds)
 
-  wrong_run = each(1..=73)
+  wrong_run = each(1..=86)
   confirmed = confirm_broker(2, (run, _) => run == wrong_run)
-  expect confirmed.runs <= 79 and confirmed.mapper.report() == sound.report()
+  expect confirmed.runs <= 88 and confirmed.mapper.report() == sound.report()
 }
 
 test "a wrong verdict that's repeated as often as was asked for gets confirmed" {
@@ -171,7 +185,7 @@ test "a wrong verdict that's repeated as often as was asked for gets confirmed" 
 }
 
 test "with one run in fifty wrong, asking for more runs leaves fewer of 200 maps wrong" {
-  (wanted, wrong_maps) = each((1, 125), (2, 8), (3, 0))
+  (wanted, wrong_maps) = each((1, 125), (2, 4), (3, 0))
   sound = confirm_broker(1, (_, _) => false).mapper.report()
   var wrong = 0
   for seed in 0..200 {
