@@ -127,3 +127,30 @@ test "a simple edge is still found quickly when its gamble is skipped" {
   expect mapper.report().highest_passing == [[8, 8, 4, 8, 8]]
   expect mapper.report().lowest_failing == [[1, 1, 5, 1, 1]]
 }
+
+// Follows the proposals with one setting skipped. Within this many trials, no other may be unknown.
+fn finished_without(
+  skipped: [Int],
+  sizes: [Int],
+  most_trials: Int,
+  passes: fn([Int]) -> Bool,
+) -> Mapper<Int> {
+  var mapper = mapper_of(sizes)
+  mapper.skip(skipped)
+  follow(edit mapper, most_trials, passes) catch OnlySkippedLeft { .. } {}
+  expect mapper.unknown_count() == Int(mapper.verdict_of(skipped) is none)
+  mapper
+}
+
+test "if everything passes and the highest setting is skipped, 60 trials settle the rest" {
+  top = List.filled(6, 10)
+  mapper = finished_without(top, top, 60, _ => true)
+  expect mapper.next_trial() fails OnlySkippedLeft { count: 1 }
+  expect mapper.report().highest_passing
+    == List.filled_by(6, lowered => List.filled_by(6, dial => 10 - Int(dial == lowered)))
+}
+
+test "so they do if everything fails and the lowest is skipped" {
+  mapper = finished_without(List.filled(6, 1), List.filled(6, 10), 60, _ => false)
+  expect mapper.next_trial() fails OnlySkippedLeft { count: 1 }
+}
