@@ -1,6 +1,9 @@
 // Skips settings that can't be run.
 import boundary { Check, Conflict, Dial, Mapper, OnlySkippedLeft, Trial }
-import ./searches { broker, broker_holds, follow, four_trials, mapper_of, twelve_settings }
+import random
+import ./searches {
+  broker, broker_holds, follow, four_trials, is_within, mapper_of, twelve_settings,
+}
 
 fn proposal(mapper: Mapper<Int>) -> List<Int> {
   mapper.next_trial() else panic("the search is over")
@@ -153,4 +156,32 @@ test "if everything passes and the highest setting is skipped, 60 trials settle 
 test "so they do if everything fails and the lowest is skipped" {
   mapper = finished_without(List.filled(6, 1), List.filled(6, 10), 60, _ => false)
   expect mapper.next_trial() fails OnlySkippedLeft { count: 1 }
+}
+
+// The settings that are proposed with nothing skipped, when each dial has a limit of its own.
+fn usual_proposals(sizes: [Int], limits: [Int]) -> List<List<Int>> {
+  var mapper = mapper_of(sizes)
+  follow(edit mapper, 1000, s => is_within(s, limits))
+  mapper.trials().map(trial => trial.setting)
+}
+
+test "whichever one proposal is skipped, a simple edge is found in few trials" {
+  (size, limits, most_trials) = each((8, [8, 8, 4, 8, 8][..], 45), (10, [7, 3, 9, 5, 6, 8][..], 90))
+  sizes = List.filled(limits.size, size)
+  for skipped in usual_proposals(sizes, limits) {
+    _ = finished_without(skipped, sizes, most_trials, s => is_within(s, limits))
+  }
+}
+
+type LevelCount = Int where 1 <= it <= 30
+type Grid = List<LevelCount> where 1 <= it.size <= 6
+
+// Going round a skipped corner takes a gamble for each dial, which may be one trial in eight.
+test "on any grid and limits, one skip adds a few trials for each dial" (grid: Grid, seed: u16) {
+  var coin = random.new(seed)
+  sizes = grid.map(count => Int(count))
+  limits = sizes.map(size => if coin.chance(0.3) { size } else { 1 + coin.below(size) })
+  usual = usual_proposals(sizes, limits)
+  skipped = usual[coin.below(usual.size)]
+  _ = finished_without(skipped, sizes, usual.size + 12 * sizes.size, s => is_within(s, limits))
 }
