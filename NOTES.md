@@ -1,10 +1,7 @@
 # Notes
 
 ## Open questions about the spec
-- **What am I told when every setting that's still unknown is skipped?** The ticket doesn't say.
-  None of them may be proposed, and by rule 2 the search isn't over. So asking for a proposal fails
-  with `OnlySkippedLeft`, and none still means that every setting is settled. The price is that
-  `next_trial()` can now fail, so a caller that lists its own failures has to add or catch that one.
+None.
 
 ## Rules that must always hold
 A trial *stands* until it's withdrawn. Rules 1 to 8 speak of standing trials only. A *stand-in* is
@@ -19,11 +16,11 @@ the proposal that I get in place of one that I've skipped.
 5. What's listed as unknown is exactly what my trials leave open, with no setting listed twice.
 6. My trials aren't wasted. An ordinary proposal settles much of what remains, whichever way it
    goes: with 500 or fewer settings unknown, no other is sure to settle more than twice as many.
-   A stand-in meets that bound among the settings that aren't skipped. Any other proposal is a
-   gamble, which settles much if it goes the likelier way. A stand-in is never a gamble.
-7. When I run each proposal and record its verdict, two gambles never come in a row. So with 500 or
-   fewer unknown, at least one of any two proposals in a row meets rule 6's bound. That isn't owed
-   across a withdrawal.
+   An ordinary stand-in meets that bound among the settings that aren't skipped. Any other proposal
+   or stand-in is a gamble, which settles much if it goes the likelier way.
+7. When I run each proposal and record its verdict, two gambles never come in a row, and that
+   includes stand-ins. So with 500 or fewer unknown, at least one of any two proposals in a row
+   meets rule 6's bound. That isn't owed across a withdrawal.
 8. The same dials, trials in order, and skipped settings always give the same proposal, whenever I
    skipped them. A verdict that's rejected, or that settles nothing new, doesn't change it.
 9. A withdrawn trial settles nothing and conflicts with nothing. The map and the proposal are those
@@ -44,10 +41,12 @@ the proposal that I get in place of one that I've skipped.
 - With more than 500 settings unknown, a trial of my own counts as coming between two gambles. With
   500 or fewer it doesn't.
 - A simple edge is found in few trials, with no hint from me: everything passes, everything fails,
-  each dial has a limit of its own, or some dials make no difference.
+  each dial has a limit of its own, or some dials make no difference. That holds with any one
+  setting skipped, and isn't owed with several.
 - A curved edge across all the dials may take about a fifth more trials than it would with no
   gambles, and a few take more than that. A search that I stop early has settled nearly as much.
 - A gamble is only proposed if winning it would settle more than the ordinary proposal is sure to.
+- A stand-in is only a gamble if the proposal that I skipped was one.
 - Where only one dial has several levels, a search takes no more trials than a binary search, unless
   I skip a proposal.
 - A verdict that agrees with what's already known is accepted. It's numbered and kept as a trial,
@@ -73,6 +72,7 @@ the proposal that I get in place of one that I've skipped.
 - A check isn't a proposal, and asking for checks or backing changes nothing.
 - Any setting on the dials may be skipped, proposed or not. Skipping it twice, or unskipping one
   that isn't skipped, does nothing.
+- Asking for a proposal fails when some settings are unknown, and I've skipped them all.
 - A skip isn't a trial, and takes no number. A setting stays skipped until I unskip it, even if it's
   settled, I record its verdict, or I withdraw trials. It can still be listed as a check.
 - The skipped settings are listed by the first dial's levels, then the second's, and so on.

@@ -103,10 +103,24 @@ A skip isn't a trial, and takes no number. A setting stays skipped until you uns
 it's settled, you record its verdict, or you withdraw trials. The checks take no notice of skips, so
 one that you recorded can be due.
 
-You only get a stand-in when the usual proposal is skipped, and it's never a gamble. It's often
-right next to that one, since a skip says nothing about its neighbors. So if a wide range is beyond
-your rig, leave those levels off the dials where you can. Otherwise you may have to skip each setting
-in it.
+You only get a stand-in when the usual proposal is skipped, and it's only a gamble (see below) if
+that one was. It's often right next to that one, since a skip says nothing about its neighbors. So
+if a wide range is beyond your rig, leave those levels off the dials where you can. Otherwise you
+may have to skip each setting in it.
+
+One skip on a simple edge costs up to about eight trials for each dial. **Several can still cost a
+thousand,** since a skipped gamble only steps back one level, on one dial. These are searches on 6
+dials of 10 levels, until nothing is left to propose:
+
+| A setting passes | Skipped | Trials |
+|-|-|-:|
+| always | nothing | 8 |
+| always | the highest setting | 42 |
+| always | that, and 4 of the 6 just below it | 124 |
+| always | that, and all 6 | 1,057 |
+| at or below [7, 3, 9, 5, 6, 8] | nothing | 42 |
+| at or below [7, 3, 9, 5, 6, 8] | any one setting | at most 58 |
+| at or below [7, 3, 9, 5, 6, 8] | the highest passing and the 6 lowest failing | 225 |
 
 ## Confirming the map
 A wrong verdict on a proposal is never rejected, since nothing contradicts it yet. If your trials
@@ -161,8 +175,9 @@ gamble takes a setting that passed and turns that dial to the top.
 
 You run and record a gamble like any other trial. Only real verdicts settle anything, so a wrong
 guess costs a trial and can't spoil the map. When you follow the proposals, two gambles never come
-in a row, except across a withdrawal. The first can be the eighth trial, and at most one trial in
-eight is a gamble until one pays off. There are none if only one dial has several levels.
+in a row, even as stand-ins, except across a withdrawal. The first can be the eighth trial, and at
+most one trial in eight is a gamble until one pays off. There are none if only one dial has several
+levels.
 
 These are whole searches, on levels that count from 1. bench/main.stet runs the first figure in each
 row.
@@ -203,9 +218,10 @@ A trial here is a standing one, unless it's said to be withdrawn.
   you'd get with nothing skipped is only tested.
 - When 500 or fewer settings are unknown, an ordinary proposal is sure to settle at least half as
   many as the best unknown setting is sure to. "Sure to" means whether it passes or fails. A gamble
-  would settle that many with at least one of its verdicts. A stand-in is sure to settle at least
-  half as many as the best one that isn't skipped.
-- If you record a proposal's verdict and ask again, at most one of the two proposals is a gamble.
+  would settle that many with at least one of its verdicts. The same goes for a stand-in, compared
+  with the best setting that isn't skipped.
+- If you record a proposal's verdict and ask again, at most one of the two proposals is a gamble,
+  whether or not they're stand-ins.
 - A verdict that's rejected, or that settles nothing new, doesn't change the proposal.
 - No listed passing setting lies at or below another on every dial, and the same goes for the
   failing ones. Each had a trial with that verdict, and every trial follows from a listed one.
@@ -244,14 +260,14 @@ calls if you also call `sort_by_int` or `unicode.format_table`.
   then. In the tests, on 2 to 12 dials, each is sure to settle at least a quarter of what the best
   one would, and early ones average about three quarters. Longer searches on many dials do worse:
   on 12 dials of 3 levels, the average can be under a half, and the worst a seventh.
-- How good a stand-in is while more than 500 are unknown. In the tests, on 2 to 12 dials, each is
-  sure to settle at least a quarter of what the best setting that isn't skipped would, and they
-  average over three quarters.
+- How good an ordinary proposal's stand-in is while more than 500 are unknown. In the tests, on 2 to
+  12 dials, each is sure to settle at least a quarter of what the best setting that isn't skipped
+  would, and they average over three quarters.
 - How many trials a whole search takes, and so that gambles help and how often they're made. With
   nothing skipped, one dial takes no more than a binary search, and on small grids, searches average
   at most a tenth more than weighing every unknown setting would.
 - That one of any two proposals in a row is still sure to settle half as many as the best, with 500
-  or fewer unknown, if you also record trials of your own between them.
+  or fewer unknown, if you also record trials of your own or skip settings between them.
 - That merging keeps the list of unknown regions short.
 - The order of the report's lists and of the checks, and their printed forms. That no check is
   listed twice, and which `DialError` or `SettingError` you get.

@@ -130,19 +130,16 @@ pub fn Mapper.next_trial(self) -> List<Level>? fails OnlySkippedLeft {
   }
 
   // Even a gamble meets that bound with one of its verdicts.
-  claim if succeeds
-      and result is some(setting)
-      and not @is_stand_in(setting)
-      and @known.open_points().size <= 500 {
+  claim if succeeds and result is some(setting) and @known.open_points().size <= 500 {
     every other: List<Level> {
-      if @is_unknown(other) { @sure_to_settle(other) <= 2 * @could_settle(setting) }
+      if @is_rival(other, setting) { @sure_to_settle(other) <= 2 * @could_settle(setting) }
     }
   }
 
   proof knowledge.unknown_adds_up(@known)
   var point = try @first_choice()
   if @skips.has(point) {
-    point = choice.stand_in(@known.unknown, @skips)
+    point = @gambler.stand_in(point, @known.unknown, @skips)
       else fail OnlySkippedLeft { count: @unknown_count() }
   }
 
@@ -482,18 +479,23 @@ spec fn Mapper.is_skipped(self, setting: [Level]) -> Bool {
   @panel.has_setting(setting) and @skips.points.has(@panel.locate(setting))
 }
 
-// With 500 or fewer settings unknown, none is sure to settle more than twice as many as this one. A
-// stand-in is only compared with those that aren't skipped.
+// With 500 or fewer settings unknown, none is sure to settle more than twice as many as this one.
 internal spec fn Mapper.meets_bound(self, setting: [Level]) -> Bool {
   @known.open_points().size > 500 or every other: List<Level> {
-    if @is_unknown(other) and not (@is_stand_in(setting) and @is_skipped(other)) {
-      @sure_to_settle(other) <= 2 * @sure_to_settle(setting)
-    }
+    if @is_rival(other, setting) { @sure_to_settle(other) <= 2 * @sure_to_settle(setting) }
   }
 }
 
-internal spec fn Mapper.is_gamble(self, setting: [Level]) -> Bool {
-  not @is_stand_in(setting) and @gambler.has_bet_on(@panel.locate(setting))
+// A proposal is compared with every unknown setting, but a stand-in with none that's skipped.
+spec fn Mapper.is_rival(self, other: [Level], proposal: [Level]) -> Bool {
+  @is_unknown(other) and not (@is_stand_in(proposal) and @is_skipped(other))
+}
+
+// A stand-in is only a gamble if the usual proposal is.
+internal spec fn Mapper.is_gamble(self, proposal: [Level]) -> Bool {
+  @first_choice() is some(usual)
+    and @gambler.has_bet_on(usual)
+    and @gambler.has_bet_near(@panel.locate(proposal))
 }
 
 spec fn Mapper.is_stand_in(self, proposal: [Level]) -> Bool {
@@ -608,7 +610,12 @@ proof fn half_as_good_in_settings<Level: Key + Copy + Owned>(
 
   claim every other: List<Level> {
     if mapper.is_unknown(other)
-        and choice.could_be_half_as_good(mapper.panel.locate(proposal), mapper.known.unknown) {
+        and not left_out.has(mapper.panel.locate(other))
+        and choice.could_be_half_as_good(
+          mapper.panel.locate(proposal),
+          mapper.known.unknown,
+          left_out,
+        ) {
       mapper.sure_to_settle(other) <= 2 * mapper.could_settle(proposal)
     }
   } by {

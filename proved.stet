@@ -2,8 +2,8 @@
 // proofs, and the package's users can't import it.
 import ./boundary { Mapper, Verdict }
 
-// Two gambles never come in a row. So of any two proposals, at least one is sure to settle half as
-// many as the best setting at that moment, if 500 or fewer are unknown.
+// Two gambles never come in a row, even as stand-ins. So of any two proposals, at least one is sure
+// to settle half as many as the best setting at that moment, if 500 or fewer are unknown.
 pub fn follow_two_proposals(edit mapper: Mapper<Int>, verdict: Verdict) -> ProofOnly<Bool> {
   claim succeeds and result
 

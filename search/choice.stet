@@ -350,10 +350,10 @@ pub spec fn is_half_as_good(point: [Int], unknown: [Region], skipped: [Point]) -
   }
 }
 
-// Whether one verdict or the other would settle half of what any unknown point is sure to.
-pub spec fn could_be_half_as_good(point: [Int], unknown: [Region]) -> Bool {
+// Whether one verdict or the other would settle half of what any candidate is sure to.
+pub spec fn could_be_half_as_good(point: [Int], unknown: [Region], skipped: [Point]) -> Bool {
   every other: Point {
-    if times_covered(unknown, other) > 0 {
+    if is_candidate(other, unknown, skipped) {
       least_reach(unknown, other) <= 2 * most_reach(unknown, point)
     }
   }

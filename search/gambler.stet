@@ -4,9 +4,10 @@
 // Gambles are paid for in credit, which trials earn slowly and wins earn quickly. So they take
 // every other turn while they find a simple edge, and waste few trials on a curved one.
 import ./choice
-import ./grid { Point, Region, times_covered, total_volume }
+import ./grid { Point, Position, Region, times_covered, total_volume }
 import ./guesses
 import ./knowledge { Knowledge, Trial }
+import ./skips { Skips }
 
 // Each trial earns 1, so with no wins, one trial in this many can be a gamble.
 const stake = 8
@@ -29,8 +30,7 @@ pub type Gambler {
 
 pub fn Gambler.new() -> Gambler { Gambler { credit: 1, bets: [] } }
 
-// Returns an unknown point, or none if there isn't one. It's the bet that would settle the most if
-// it were won, unless the ordinary choice is sure to settle as much.
+// Returns an unknown point, or none if there isn't one.
 pub fn Gambler.next_point(self, unknown: [Region]) -> Point? {
   proved require unknown.is_empty() or choice.is_searchable(unknown, unknown[0].spans.size)
   claim (result is none) == unknown.is_empty()
@@ -42,15 +42,73 @@ pub fn Gambler.next_point(self, unknown: [Region]) -> Point? {
   }
 
   claim if result is some(point) and total_volume(unknown) <= choice.few_points {
-    choice.could_be_half_as_good(point, unknown)
+    choice.could_be_half_as_good(point, unknown, [])
   }
 
-  var best = try choice.next_point(unknown)
-  if @bets.is_empty() { return best }
+  best_bet(@bets, try choice.next_point(unknown), unknown)
+}
 
-  var to_beat = choice.sure_gain(best, unknown)
-  spec sure = to_beat
+// Returns an unknown point that isn't skipped, to take the place of `usual`, or none if there isn't
+// one. It's only a gamble if that was.
+pub fn Gambler.stand_in(self, usual: Point, unknown: [Region], skips: Skips) -> Point? {
+  proved require unknown.is_empty() or choice.is_searchable(unknown, unknown[0].spans.size)
+  claim if result is some(point) { choice.is_candidate(point, unknown, skips.points) }
+  claim if result is none {
+    every point: Point { not choice.is_candidate(point, unknown, skips.points) }
+  }
+
+  claim if result is some(point)
+      and not (@has_bet_on(usual) and @has_bet_near(point))
+      and total_volume(unknown) <= choice.few_points {
+    choice.is_half_as_good(point, unknown, skips.points)
+  }
+
+  claim if result is some(point) and total_volume(unknown) <= choice.few_points {
+    choice.could_be_half_as_good(point, unknown, skips.points)
+  }
+
+  ordinary = try choice.stand_in(unknown, skips)
+  if not @bets.any(bet => bet.point == usual) { return ordinary }
+
+  var bets = List<Trial>()
   for bet in @bets {
+    invariant every each in bets { @has_bet_near(each.point) }
+
+    if skips.has(bet.point) { bets.append(one_step_safer(bet)) } else { bets.push(bet) }
+  }
+
+  best_bet(bets.filter(bet => not skips.has(bet.point)), ordinary, unknown)
+}
+
+// The bet, moved one level toward its verdict on each dial in turn. Winning all of these settles
+// all that it would, but for its own point.
+fn one_step_safer(bet: Trial) -> List<Trial> {
+  claim every moved in result { is_near(moved.point, bet.point) }
+
+  step = if bet.verdict is :passed { -1 } else { 1 }
+  var safer = List<Trial>()
+  for dial, position in bet.point {
+    var moved = copy bet
+    moved.point[dial] = Position.of(position + step) else continue
+    safer.push(moved)
+  }
+
+  safer
+}
+
+// The unknown bet that would settle the most if it were won, unless `ordinary` is sure to settle as
+// much.
+fn best_bet(bets: [Trial], take ordinary: Point, unknown: [Region]) -> Point {
+  proved require choice.is_searchable(unknown, ordinary.size)
+  claim result == old ordinary
+    or (times_covered(unknown, result) > 0 and any bet in bets { bet.point == result })
+  claim choice.least_reach(unknown, old ordinary) <= choice.most_reach(unknown, result)
+
+  if bets.is_empty() { return ordinary }
+
+  var best = ordinary, to_beat = choice.sure_gain(best, unknown)
+  spec sure = to_beat
+  for bet in bets {
     invariant sure <= to_beat <= choice.most_reach(unknown, best)
 
     // With this test, no slip in the guesses could propose a settled point.
@@ -89,4 +147,13 @@ pub fn Gambler.place_bets(edit self, known: Knowledge) { @bets = guesses.from(kn
 
 pub spec fn Gambler.has_bet_on(self, point: [Int]) -> Bool {
   any bet in @bets { bet.point == point }
+}
+
+pub spec fn Gambler.has_bet_near(self, point: [Int]) -> Bool {
+  any bet in @bets { is_near(point, bet.point) }
+}
+
+// Whether the points are at most one position apart on every dial.
+spec fn is_near(a: [Int], b: [Int]) -> Bool {
+  a.size == b.size and every dial in 0..a.size { -1 <= a[dial] - b[dial] <= 1 }
 }

@@ -28,6 +28,26 @@ test "a bet on a settled point is passed over, however much it seems to promise"
   expect gambler.next_point(known.unknown) == choice.next_point(known.unknown)
 }
 
+fn stand_in_for(usual: Point, bet: Trial, also_skipped: [Point]) -> Point? {
+  var skips = Skips.new()
+  for point in [usual] + also_skipped { skips.add(point) }
+  betting_on([bet]).stand_in(usual, blank([9, 21]).unknown, skips)
+}
+
+test "a skipped bet steps back along the dial that gives up the least, unless that's skipped too" {
+  (top, bottom) =
+    (Trial { point: [8, 20], verdict: :passed }, Trial { point: [0, 0], verdict: :failed })
+  expect stand_in_for(top.point, top, []) == [8, 19]
+  expect stand_in_for(bottom.point, bottom, []) == [0, 1]
+  expect stand_in_for(top.point, top, [[8, 19]]) == [7, 20]
+  expect stand_in_for(top.point, top, [[8, 19], [7, 20]]) == [4, 10]
+}
+
+test "the stand-in for an ordinary proposal isn't a gamble" {
+  expect stand_in_for([4, 10], Trial { point: [8, 5], verdict: :passed }, [])
+    is some([4, 9] | [4, 11])
+}
+
 // Which of the first 40 turns have bets, if those on the given turns are won and no others are.
 fn turns_with_bets(wins: [Int]) -> List<Int> {
   known = blank([100, 100])

@@ -127,6 +127,13 @@ fn sure_to_settle(setting: Setting, unknown: [Setting]) -> Int {
   )
 }
 
+fn could_settle(setting: Setting, unknown: [Setting]) -> Int {
+  max(
+    unknown.count(other => is_no_harder(other, setting)),
+    unknown.count(other => is_no_harder(setting, other)),
+  )
+}
+
 // `fresh` has the same standing trials, and nothing skipped.
 fn expect_proposal(mapper: Mapper<Int>, model: Model, take fresh: Mapper<Int>) {
   (unknown, runnable) = (model.known_as(none), model.runnable())
@@ -138,10 +145,16 @@ fn expect_proposal(mapper: Mapper<Int>, model: Model, take fresh: Mapper<Int>) {
   next = mapper.next_trial()
   expect if next is some(setting) { runnable.has(setting) } else { unknown.is_empty() }
   if fresh.next_trial() is some(first) and model.skipped.has(first) {
-    expect next is some(stand_in)
-      and runnable.all(
-        other => sure_to_settle(other, unknown) <= 2 * sure_to_settle(stand_in, unknown)
-      )
+    stand_in = next else panic("some setting can be run")
+
+    // The eighth trial is the first that can be a gamble.
+    gain = if model.trials.size < 7 {
+      sure_to_settle(stand_in, unknown)
+    } else {
+      could_settle(stand_in, unknown)
+    }
+
+    expect runnable.all(other => sure_to_settle(other, unknown) <= 2 * gain)
   } else {
     expect next == fresh.next_trial()
   }

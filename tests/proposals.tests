@@ -308,8 +308,15 @@ test "on four kinds of edge, the first 60 proposals are sure to settle at least 
   expect survey.worst_share(60, setting => edge.passes(setting, sizes, 0.6)) >= 0.25
 }
 
+fn Survey.share_of_best_left(self, setting: [Int]) -> F64 {
+  var gains = @sure_gains()
+  for skipped in @mapper.skipped() { gains[@number_of(skipped)] = 0 }
+  F64(gains[@number_of(setting)]) / F64(gains.max() else panic("a grid has settings"))
+}
+
 // Follows a search from its start, and skips each proposal that can't be run. Returns what each
-// stand-in was sure to settle, as a share of the most that any setting left would have.
+// stand-in for an ordinary one was sure to settle, as a share of the most that any setting left
+// would have.
 fn Survey.stand_in_shares(
   edit self,
   turns: Int,
@@ -319,10 +326,8 @@ fn Survey.stand_in_shares(
   var shares = List<F64>(), unhindered = Survey.new(@sizes).mapper
   for _ in 0..turns {
     setting = (@mapper.next_trial() catch _ { none }) else break
-    if unhindered.next_trial() != setting {
-      var gains = @sure_gains()
-      for skipped in @mapper.skipped() { gains[@number_of(skipped)] = 0 }
-      share = F64(gains[@number_of(setting)]) / F64(gains.max() else panic("a grid has settings"))
+    if unhindered.next_trial() is some(usual) and usual != setting and not @is_gamble(usual) {
+      share = @share_of_best_left(setting)
       expect share >= 0.5 or @mapper.unknown_count() > 500
       shares.push(share)
     }
@@ -371,6 +376,30 @@ test "with 500 or fewer unknown, a stand-in is sure to settle at least half of t
   )
   var survey = Survey.new(sizes)
   _ = survey.stand_in_shares(400, edge, setting => not gap.has(setting, sizes))
+}
+
+test "whatever is skipped, one of any two proposals in a row is sure to settle half of that" (
+  seed: u16,
+  edge: Edge,
+) {
+  set_time_limit(120s)
+  var coin = random.new(seed)
+  (sizes, limit) = (small_shapes[coin.below(small_shapes.size)], coin.float())
+  (used, skip_chance) = (1 + coin.below(sizes.size), 0.7 * coin.float())
+  var survey = Survey.new(sizes), was_risky = false
+  while (survey.mapper.next_trial() catch _ { none }) is some(setting) {
+    if coin.chance(skip_chance) {
+      survey.mapper.skip(setting)
+      continue
+    }
+
+    is_risky = survey.mapper.unknown_count() <= 500 and survey.share_of_best_left(setting) < 0.5
+    expect not (was_risky and is_risky)
+    was_risky = is_risky
+
+    passes = edge.passes(setting[..used], sizes[..used], limit)
+    survey.record(setting, if passes { :passed } else { :failed })
+  }
 }
 
 type Skipping = as_proposed | beforehand
