@@ -1,5 +1,6 @@
 // Skipping most of a long dial takes seconds. This is a script because a test's clock is simulated.
-import boundary { Dial, Mapper }
+import boundary { Dial, Mapper, SettingError }
+import random
 
 // Each dial's levels count from 1.
 fn mapper_of(sizes: [Size]) -> Mapper<Int> {
@@ -26,6 +27,43 @@ fn skipping_loop_is_quick() -> Bool {
   report.highest_passing == [[50_000]] and report.lowest_failing == [[50_001]]
 }
 
+type Order = ascending | descending | shuffled
+
+// Makes the call for each setting, unless that takes over 5 seconds.
+fn is_quick(settings: [List<Int>], order: Order, call: fn([Int]) fails SettingError) -> Bool {
+  var ordered = copy settings, rng = random.new(1)
+  match order {
+    :ascending => {}
+    :descending => ordered.reverse()
+    :shuffled => rng.shuffle(edit ordered)
+  }
+
+  start = Clock.monotonic()
+  for done, setting in ordered {
+    if done % 1000 == 0 and Clock.monotonic() - start > 5s { break }
+    call(setting)
+  }
+
+  taken = Clock.monotonic() - start
+  Console.print("{taken} for {settings.size} settings, {order}")
+  taken < 5s
+}
+
+// Skips all but the first 100,000 of a million settings, and then unskips them.
+fn long_list_is_quick(sizes: [Size], order: Order) -> Bool {
+  var mapper = mapper_of(sizes), settings: List<List<Int>> = [[]]
+  for size in sizes {
+    settings = settings.flat_map(start => List.filled_by(size, level => start + [level + 1]))
+  }
+
+  settings.remove_range(0, 100_000)
+  is_quick(settings, order, setting => mapper.skip(setting))
+    and mapper.skipped() == settings
+    and is_quick(settings, order, setting => mapper.unskip(setting))
+    and mapper.skipped().is_empty()
+}
+
 fn main() -> u8 {
-  if skipping_loop_is_quick() { 0 } else { 1 }
+  results = [skipping_loop_is_quick(), long_list_is_quick([1_000_000], :ascending)]
+  if results.has(false) { 1 } else { 0 }
 }
