@@ -1,4 +1,4 @@
-// Skipping most of a long dial takes seconds. This is a script because a test's clock is simulated.
+// Skipping most of a large grid takes seconds. It's a script because a test's clock is simulated.
 import boundary { Dial, Mapper, SettingError }
 import random
 
@@ -64,6 +64,11 @@ fn long_list_is_quick(sizes: [Size], order: Order) -> Bool {
 }
 
 fn main() -> u8 {
-  results = [skipping_loop_is_quick(), long_list_is_quick([1_000_000], :ascending)]
+  var results: List<Bool> = [skipping_loop_is_quick()]
+  for order in Order.all {
+    results.push(long_list_is_quick([1_000_000], order))
+    results.push(long_list_is_quick([100, 100, 100], order))
+  }
+
   if results.has(false) { 1 } else { 0 }
 }
