@@ -75,6 +75,8 @@ the proposal that I get in place of one that I've skipped.
 - Asking for a proposal fails when some settings are unknown, and I've skipped them all.
 - A skip isn't a trial, and takes no number. A setting stays skipped until I unskip it, even if it's
   settled, I record its verdict, or I withdraw trials. It can still be listed as a check.
+- Skipping or unskipping a long list takes seconds, in any order. So does skipping most of a long
+  dial, one proposal at a time.
 - The skipped settings are listed by the first dial's levels, then the second's, and so on.
 - A skipped setting that's unknown counts toward what a trial would settle, and toward rule 6's 500.
 - A stand-in counts as a trial of my own in deciding when to gamble, since that goes by my trials

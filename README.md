@@ -277,8 +277,8 @@ calls if you also call `sort_by_int` or `unicode.format_table`.
 
 tests/model.tests compares the mapper with a plain model that looks at every setting,
 tests/proposals.tests compares each proposal with the best one, and tests/edges.tests counts the
-trials of whole searches. test/long_searches.stet times the checks and a withdrawal, and
-test/many_skips.stet times 200 skips in a row.
+trials of whole searches. test/long_searches.stet times the checks and a withdrawal,
+test/many_skips.stet 200 skips in a row, and test/long_skip_lists.stet nearly a million.
 
 ## How far it scales
 No search can finish without trying every setting on the edge, so a large map takes many trials.
@@ -301,8 +301,9 @@ withdrawal goes through all the standing trials again, as resuming does, so with
 call.
 
 A stand-in takes about three times as long as the usual proposal, and longer if it has to look past
-many skipped settings: about half a second for a million. Skip a long list in the order that
-`skipped()` gives, since 100,000 settings take about 5 seconds in reverse, and 20 ms in order.
+many skipped settings: about half a second for a million. Skipping or unskipping a million takes a
+second or two, in any order. The skipping loop takes about 3 seconds for 775,000 proposals on one
+long dial.
 
 A stake can take as much work as mapping the trials that its setting hides, and on many dials that's
 far more than it took to record them. Below one pass on 10 dials of 10 levels, 300 scattered

@@ -10,8 +10,9 @@ part proofs/replay
 // A panic or a hang would lose a search whose trials were expensive.
 //
 // A user's release proves the guards of generic functions again, or all of ours if it has this line
-// too. It can't use our claims for that once its program calls `sort_by_int` or `format_table`. So
-// don't call those, and keep a guard that needs a claim in a function that has no `Level`.
+// too. It can't use our claims for that once its program calls `sort_by_int` or `format_table`, or
+// has a `proved require` that puts lists in order. So avoid those, and keep a guard that needs a
+// claim in a function that has no `Level`. test/release.sh shows whether that's enough.
 must not panic
 must terminate
 
@@ -70,7 +71,7 @@ pub type Mapper<Level: Key + Copy + Owned> {
 }
   claim @panel.spans_exactly(@known.whole)
   claim every entry in @ledger.entries { @panel.has_point(entry.trial.point) }
-  claim every point in @skips.points { @panel.has_point(point) }
+  claim every point in @skips.points() { @panel.has_point(point) }
 
   // A withdrawn trial settles nothing and conflicts with nothing.
   claim @known.trials == ledger.standing_in(@ledger.entries)
@@ -86,7 +87,9 @@ pub fn Mapper.new(declared: [Dial<Level>]) -> Mapper<Level> fails DialError {
     result.panel.is_made_of(declared) and result.ledger.entries.is_empty()
   }
 
-  claim if succeeds { result.is_as_if_resumed() and result.skips.points.is_empty() }
+  claim if succeeds {
+    result.is_as_if_resumed() and result.skips.points().is_empty()
+  }
 
   panel = Panel.new(declared)
   Mapper {
@@ -119,7 +122,7 @@ pub fn Mapper.next_trial(self) -> List<Level>? fails OnlySkippedLeft {
   }
 
   // Skipping other settings doesn't change the proposal.
-  claim if @first_choice() is some(point) and not @skips.points.has(point) {
+  claim if @first_choice() is some(point) and not @skips.points().has(point) {
     succeeds and result == @panel.setting_at(point)
   }
 
@@ -147,7 +150,7 @@ pub fn Mapper.next_trial(self) -> List<Level>? fails OnlySkippedLeft {
   proof half_as_good_in_settings(
     self,
     proposal,
-    if @is_stand_in(proposal) { @skips.points } else { [] },
+    if @is_stand_in(proposal) { @skips.points() } else { [] },
   )
   proposal
 }
@@ -295,7 +298,21 @@ pub fn Mapper.skipped(self) -> List<List<Level>> {
   claim every setting: List<Level> { result.has(setting) == @is_skipped(setting) }
   claim every at in 1..result.size { @panel.locate(result[at - 1]) < @panel.locate(result[at]) }
 
-  @skips.points.map(point => @panel.setting_at(point))
+  points = @skips.in_order()
+  settings = @settings_at(points)
+  prove every setting: List<Level> {
+    every at in 0..points.size {
+      if @panel.has_setting(setting) and @panel.locate(setting) == points[at] {
+        settings[at] == setting
+      }
+    }
+  }
+
+  prove every setting: List<Level> {
+    if @is_skipped(setting) { points.has(@panel.locate(setting)) }
+  }
+
+  settings
 }
 
 // The verdict that follows from the trials so far, or none if the setting is still unknown.
@@ -355,13 +372,16 @@ pub fn Mapper.report(self) -> Report<Level> {
 fn Mapper.edge(self, verdict: Verdict) -> List<List<Level>> {
   claim @is_edge(result, verdict)
 
-  points = @known.edge_points(verdict)
-  settings = points.map(point => @panel.setting_at(point))
-  prove every at in 0..points.size {
-    @panel.has_setting(settings[at]) and @panel.locate(settings[at]) == points[at]
+  @settings_at(@known.edge_points(verdict))
+}
+
+fn Mapper.settings_at(self, points: [grid.Point]) -> List<List<Level>> {
+  proved require every point in points { @panel.has_point(point) }
+  claim result.size == points.size and every at in 0..points.size {
+    @panel.has_setting(result[at]) and @panel.locate(result[at]) == points[at]
   }
 
-  settings
+  points.map(point => @panel.setting_at(point))
 }
 
 fn Mapper.unknown_regions(self) -> List<Region<Level>> {
@@ -476,7 +496,7 @@ spec fn Mapper.is_unknown(self, setting: [Level]) -> Bool {
 }
 
 spec fn Mapper.is_skipped(self, setting: [Level]) -> Bool {
-  @panel.has_setting(setting) and @skips.points.has(@panel.locate(setting))
+  @panel.has_setting(setting) and @skips.points().has(@panel.locate(setting))
 }
 
 // With 500 or fewer settings unknown, none is sure to settle more than twice as many as this one.

@@ -24,15 +24,15 @@ pub proof fn only_standing_trials_and_skips_count(a: Mapper<Int>, b: Mapper<Int>
   claim answer_of(a) == answer_of(b)
 
   prove a.known.whole == b.known.whole
-  prove every point in a.skips.points { b.skips.points.has(point) } by {
+  prove every point in a.skips.points() { b.skips.points().has(point) } by {
     prove a.is_skipped(a.panel.setting_at(point))
   }
 
-  prove every point in b.skips.points { a.skips.points.has(point) } by {
+  prove every point in b.skips.points() { a.skips.points().has(point) } by {
     prove b.is_skipped(b.panel.setting_at(point))
   }
 
-  same_members_sorted(a.skips.points, b.skips.points, (x, y) => x < y)
+  skips.only_points_count(a.skips, b.skips)
 }
 
 type Answer = returned(List<Int>?) | refused(OnlySkippedLeft)

@@ -44,13 +44,13 @@ pub fn next_point(unknown: [Region]) -> Point? {
 // still unknown, so they count toward what it would settle.
 pub fn stand_in(unknown: [Region], skips: Skips) -> Point? {
   proved require unknown.is_empty() or is_searchable(unknown, unknown[0].spans.size)
-  claim if result is some(point) { is_candidate(point, unknown, skips.points) }
+  claim if result is some(point) { is_candidate(point, unknown, skips.points()) }
   claim if result is none {
-    every point: Point { not is_candidate(point, unknown, skips.points) }
+    every point: Point { not is_candidate(point, unknown, skips.points()) }
   }
 
   claim if result is some(point) and total_volume(unknown) <= few_points {
-    is_half_as_good(point, unknown, skips.points)
+    is_half_as_good(point, unknown, skips.points())
   }
 
   // Regions that are wholly skipped would crowd the others out of the few that are tried.
@@ -61,11 +61,11 @@ pub fn stand_in(unknown: [Region], skips: Skips) -> Point? {
 
 fn best_from(starts: [Point], unknown: [Region], skips: Skips) -> Point? {
   proved require unknown.is_empty() or is_searchable(unknown, unknown[0].spans.size)
-  proved require every start in starts { is_candidate(start, unknown, skips.points) }
+  proved require every start in starts { is_candidate(start, unknown, skips.points()) }
   claim (result is none) == starts.is_empty()
-  claim if result is some(point) { is_candidate(point, unknown, skips.points) }
+  claim if result is some(point) { is_candidate(point, unknown, skips.points()) }
   claim if result is some(point) and total_volume(unknown) <= few_points {
-    is_half_as_good(point, unknown, skips.points)
+    is_half_as_good(point, unknown, skips.points())
   }
 
   point = try climb(starts, unknown, skips)
@@ -76,15 +76,15 @@ fn best_from(starts: [Point], unknown: [Region], skips: Skips) -> Point? {
 // Finds a point that scores well, by looking at only a few.
 fn climb(starts: [Point], unknown: [Region], skips: Skips) -> Point? {
   proved require unknown.is_empty() or is_searchable(unknown, unknown[0].spans.size)
-  proved require every start in starts { is_candidate(start, unknown, skips.points) }
+  proved require every start in starts { is_candidate(start, unknown, skips.points()) }
   claim (result is none) == starts.is_empty()
-  claim if result is some(point) { is_candidate(point, unknown, skips.points) }
+  claim if result is some(point) { is_candidate(point, unknown, skips.points()) }
 
   scores = starts.map(start => gain_at(start, unknown).score())
   var point = copy starts[try scores.find_max_by(score => score)]
   for _ in 0..max_rounds {
     // The point never leaves the unknown regions or lands on a skipped one, however it moves.
-    invariant is_candidate(point, unknown, skips.points)
+    invariant is_candidate(point, unknown, skips.points())
 
     var has_moved = false
     for dial in 0..point.size {
@@ -107,8 +107,8 @@ fn climb(starts: [Point], unknown: [Region], skips: Skips) -> Point? {
 // Keeps `start`, unless another candidate is sure to settle more than twice as many.
 fn at_least_half_as_good(take start: Point, unknown: [Region], skips: Skips) -> Point {
   proved require is_searchable(unknown, start.size) and total_volume(unknown) <= few_points
-  claim result == old start or is_candidate(result, unknown, skips.points)
-  claim is_half_as_good(result, unknown, skips.points)
+  claim result == old start or is_candidate(result, unknown, skips.points())
+  claim is_half_as_good(result, unknown, skips.points())
 
   var best = start, to_beat = 2 * sure_gain(best, unknown), pending = copy unknown
 
@@ -116,14 +116,14 @@ fn at_least_half_as_good(take start: Point, unknown: [Region], skips: Skips) -> 
   for pass in 0..2 * few_points {
     invariant pending.sum(each => 2 * volume(each) - 1) <= 2 * few_points - pass
     invariant grid.all_have_dials(pending, (old start).size)
-    invariant best == old start or is_candidate(best, unknown, skips.points)
+    invariant best == old start or is_candidate(best, unknown, skips.points())
     invariant every point: Point {
       times_covered(pending, point) <= times_covered(unknown, point)
     }
 
     invariant to_beat == 2 * least_reach(unknown, best)
     invariant every point: Point {
-      if is_candidate(point, unknown, skips.points) and times_covered(pending, point) == 0 {
+      if is_candidate(point, unknown, skips.points()) and times_covered(pending, point) == 0 {
         least_reach(unknown, point) <= to_beat
       }
     }
@@ -294,8 +294,8 @@ fn gain_along(sections: [Section], position: Position) -> Gain {
 
 // Looks for a higher score on both sides of the point, in steps that halve.
 fn best_position(sections: [Section], point: Point, dial: Size, skips: Skips) -> Position {
-  proved require are_summable(sections) and dial < point.size and not skips.points.has(point)
-  claim not skips.points.has(point.with_item_at(dial, result))
+  proved require are_summable(sections) and dial < point.size and not skips.points().has(point)
+  claim not skips.points().has(point.with_item_at(dial, result))
 
   start = point[dial]
   var moved = copy point
@@ -307,7 +307,7 @@ fn best_position(sections: [Section], point: Point, dial: Size, skips: Skips) ->
     invariant moved.size == point.size and moved == point.with_item_at(dial, moved[dial])
 
     // It steps over skipped points, but never onto one.
-    invariant not skips.points.has(point.with_item_at(dial, best))
+    invariant not skips.points().has(point.with_item_at(dial, best))
 
     step = step.ceil_div(2)
     for position in [best - step, best + step] {

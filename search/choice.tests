@@ -166,7 +166,7 @@ test "stand-ins come close to the best that's left, until every unknown point is
   var known = blank(shape.map(side => Int(side))), coin = random.new(seed), skips = Skips.new()
   while stand_in(known.unknown, skips) is some(point) {
     points = unknown_points(known)
-    left = points.filter(other => not skips.points.has(other))
+    left = points.filter(other => not skips.has(other))
     expect left.has(point)
     gain = counted_gain(point, points)
     expect left.all(other => 2 * gain.worst() >= counted_gain(other, points).worst())
@@ -177,5 +177,5 @@ test "stand-ins come close to the best that's left, until every unknown point is
     }
   }
 
-  expect unknown_points(known).all(point => skips.points.has(point))
+  expect unknown_points(known).all(point => skips.has(point))
 }

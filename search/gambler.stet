@@ -52,19 +52,19 @@ pub fn Gambler.next_point(self, unknown: [Region]) -> Point? {
 // one. It's only a gamble if that was.
 pub fn Gambler.stand_in(self, usual: Point, unknown: [Region], skips: Skips) -> Point? {
   proved require unknown.is_empty() or choice.is_searchable(unknown, unknown[0].spans.size)
-  claim if result is some(point) { choice.is_candidate(point, unknown, skips.points) }
+  claim if result is some(point) { choice.is_candidate(point, unknown, skips.points()) }
   claim if result is none {
-    every point: Point { not choice.is_candidate(point, unknown, skips.points) }
+    every point: Point { not choice.is_candidate(point, unknown, skips.points()) }
   }
 
   claim if result is some(point)
       and not (@has_bet_on(usual) and @has_bet_near(point))
       and total_volume(unknown) <= choice.few_points {
-    choice.is_half_as_good(point, unknown, skips.points)
+    choice.is_half_as_good(point, unknown, skips.points())
   }
 
   claim if result is some(point) and total_volume(unknown) <= choice.few_points {
-    choice.could_be_half_as_good(point, unknown, skips.points)
+    choice.could_be_half_as_good(point, unknown, skips.points())
   }
 
   ordinary = try choice.stand_in(unknown, skips)

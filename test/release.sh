@@ -13,7 +13,7 @@ stet add "$package" load/boundary
 # Releases the program on standard input, which then has to print $1.
 release() {
   cat > src/main.stet
-  stet release
+  nice stet release  # The scripts that run beside this one are timed.
   out/main > "$scratch/printed"
   printf '%s\n' "$1" | diff - "$scratch/printed"
 }
