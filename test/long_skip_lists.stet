@@ -10,21 +10,32 @@ fn mapper_of(sizes: [Size]) -> Mapper<Int> {
   }))
 }
 
-// Follows README.md's skipping loop, on a rig that can't go over 100,000.
-fn skipping_loop_is_quick() -> Bool {
-  var mapper = mapper_of([1_000_000])
+// Follows README.md's skipping loop, until it ends or the time is up. The first dial passes up to
+// `edge`, and the rig can drive it up to `reach`.
+fn after_skipping_loop(sizes: [Size], edge: Int, reach: Int, limit: Duration) -> Mapper<Int> {
+  var mapper = mapper_of(sizes)
   start = Clock.monotonic()
-  while Clock.monotonic() - start < 30s and mapper.next_trial() is some(setting) {
-    if setting[0] > 100_000 {
+  while Clock.monotonic() - start < limit {
+    setting = (mapper.next_trial() catch _ { break }) else break
+    if setting[0] > reach {
       mapper.skip(setting)
     } else {
-      mapper.record(setting, if setting[0] <= 50_000 { :passed } else { :failed })
+      mapper.record(setting, if setting[0] <= edge { :passed } else { :failed })
     }
   }
 
   Console.print("{Clock.monotonic() - start} to skip {mapper.skipped().size} proposals")
-  report = mapper.report()
+  mapper
+}
+
+fn long_dial_is_quick() -> Bool {
+  report = after_skipping_loop([1_000_000], 50_000, 100_000, 30s).report()
   report.highest_passing == [[50_000]] and report.lowest_failing == [[50_001]]
+}
+
+// Here every setting beyond the rig has to be skipped, down to the last few.
+fn edge_out_of_reach_is_quick() -> Bool {
+  after_skipping_loop([300, 300], 150, 30, 5s).skipped().size == 270 * 300
 }
 
 type Order = ascending | descending | shuffled
@@ -64,7 +75,7 @@ fn long_list_is_quick(sizes: [Size], order: Order) -> Bool {
 }
 
 fn main() -> u8 {
-  var results: List<Bool> = [skipping_loop_is_quick()]
+  var results: List<Bool> = [long_dial_is_quick(), edge_out_of_reach_is_quick()]
   for order in Order.all {
     results.push(long_list_is_quick([1_000_000], order))
     results.push(long_list_is_quick([100, 100, 100], order))
