@@ -300,10 +300,11 @@ On each of those, listing the checks takes at most about half a second, and so d
 withdrawal goes through all the standing trials again, as resuming does, so withdraw several in one
 call.
 
-A stand-in takes about three times as long as the usual proposal, and longer if it has to look past
-many skipped settings: about half a second for a million. Skipping or unskipping a million takes a
-second or two, in any order. The skipping loop takes about 3 seconds for 775,000 proposals on one
-long dial.
+Skipping or unskipping a million settings takes a second or two, in any order. A stand-in takes
+about three times as long as the usual proposal, and the skipping loop gets through 775,000 on one
+long dial in about 3 seconds. But each stand-in looks through any unknown region that's wholly
+skipped, at about half a second for a million settings. So a curved edge that's beyond your rig is
+slower: 10 seconds for 58,000 skips on 2 dials of 300 levels.
 
 A stake can take as much work as mapping the trials that its setting hides, and on many dials that's
 far more than it took to record them. Below one pass on 10 dials of 10 levels, 300 scattered

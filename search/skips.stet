@@ -4,6 +4,9 @@ import ./grid { Point, Region, lies_in, times_covered, volume }
 // Adding or removing one of a million points only moves about a hundred others.
 const bucket_bits = 12
 
+// This only trades the time to find a point that's left against how central it is.
+const parts_before_corners = 64
+
 // Each point's hash picks its bucket. Unlike a Set, this has only one form for the same points, so
 // nothing can depend on when each one was skipped.
 pub type Skips { buckets: List<List<Point>> }
@@ -70,7 +73,7 @@ pub fn Skips.in_order(self) -> List<Point> {
 }
 
 // A point of the region that isn't skipped. It's the center if that will do, and otherwise the
-// center of a half, or else of a quarter, and so on, so that it's no further out than it has to be.
+// center of a half, or else of a quarter, and so on, so that it stays near the middle.
 pub fn Skips.point_left_in(self, region: Region) -> Point? {
   claim if result is some(point) { lies_in(point, region) and not @points().has(point) }
   claim if result is none {
@@ -104,6 +107,13 @@ pub fn Skips.point_left_in(self, region: Region) -> Point? {
 
       if part.spans.find_max_by(span => span.size()) is some(widest)
           and part.spans[widest].size() > 1 {
+        // Skipping each proposal in turn leaves the region's rim until last, and only the smallest
+        // parts have their centers there.
+        if parts.size > parts_before_corners {
+          if not @has(part.lowest()) { return part.lowest() }
+          if not @has(part.highest()) { return part.highest() }
+        }
+
         (lower, upper) = part.halves(widest)
         halves.push(lower)
         halves.push(upper)
