@@ -273,7 +273,7 @@ calls if you also call `sort_by_int` or `unicode.format_table`.
   listed twice, and which `DialError` or `SettingError` you get.
 - That the confirming loop finds a wrong verdict, and how many runs it takes.
 - Levels of other types, and that a program which uses the package can be released. test/release.sh
-  releases four, and slow/release_every_kind.sh one that makes every call with 14 kinds of level.
+  releases the first example, and slow/releases.sh makes every call with 14 kinds of level.
 
 tests/model.tests compares the mapper with a plain model that looks at every setting,
 tests/proposals.tests compares each proposal with the best one, and tests/edges.tests counts the
