@@ -142,6 +142,16 @@ pub fn Mapper.next_trial(self) -> List<Level>? fails OnlySkippedLeft {
   proof knowledge.unknown_adds_up(@known)
   var point = try @first_choice()
   if @skips.has(point) {
+    // This step only makes the proof quicker.
+    prove every setting: List<Level> {
+      if @is_unknown(setting) {
+        grid.times_covered(@known.unknown, @panel.locate(setting)) > 0
+      }
+    } by {
+      located: grid.Point = @panel.locate(setting)
+      prove grid.lies_in(located, @known.whole)
+    }
+
     point = @gambler.stand_in(point, @known.unknown, @skips)
       else fail OnlySkippedLeft { count: @unknown_count() }
   }
@@ -260,6 +270,8 @@ fn learn_again(trials: [knowledge.Trial], edit known: Knowledge, edit gambler: G
   (known, gambler) = (Knowledge.new(copy known.whole), Gambler.new())
   for at, trial in trials {
     invariant known.trials == trials[..at] and known.whole == old known.whole
+
+    // This is why a withdrawn trial leaves no trace.
     invariant is_replay(known, gambler)
 
     // These trials agreed with each other before, so none of them is rejected now.

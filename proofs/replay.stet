@@ -23,7 +23,6 @@ pub proof fn only_standing_trials_and_skips_count(a: Mapper<Int>, b: Mapper<Int>
   require every setting: List<Int> { a.is_skipped(setting) == b.is_skipped(setting) }
   claim answer_of(a) == answer_of(b)
 
-  prove a.known.whole == b.known.whole
   prove every point in a.skips.points() { b.skips.points().has(point) } by {
     prove a.is_skipped(a.panel.setting_at(point))
   }

@@ -165,16 +165,7 @@ pub proof fn only_points_count(a: Skips, b: Skips) {
 
   prove if not a.buckets.is_empty() { a.points().has(a.buckets[a.buckets.size - 1][0]) }
   prove if not b.buckets.is_empty() { b.points().has(b.buckets[b.buckets.size - 1][0]) }
-  prove a.buckets.size == b.buckets.size
   prove every at in 0..a.buckets.size { a.buckets[at] == b.buckets[at] } by {
-    prove every point in a.buckets[at] { b.buckets[at].has(point) } by {
-      prove a.points().has(point)
-    }
-
-    prove every point in b.buckets[at] { a.buckets[at].has(point) } by {
-      prove b.points().has(point)
-    }
-
     same_members_sorted(a.buckets[at], b.buckets[at], (x, y) => x < y)
   }
 }
