@@ -1,5 +1,5 @@
 // Skips settings that can't be run.
-import boundary { Check, Conflict, Dial, Mapper, OnlySkippedLeft, Trial }
+import boundary { Check, Conflict, Dial, Mapper, OnlySkippedLeft, Region, Trial }
 import random
 import ./searches {
   broker, broker_holds, follow, four_trials, is_within, mapper_of, twelve_settings,
@@ -93,6 +93,33 @@ test "the search isn't called over while a skipped setting is unknown" {
   expect mapper.next_trial() is none and mapper.skipped() == [[10, 1], [1000, 1]]
 }
 
+test "a withdrawal can leave only a skipped setting unknown" {
+  var mapper = mapper_of([7])
+  mapper.record([3], :passed)
+  mapper.record([4], :passed)
+  mapper.record([5], :failed)
+  mapper.skip([4])
+  expect mapper.next_trial() is none
+
+  mapper.withdraw([2])
+  expect mapper.next_trial() fails OnlySkippedLeft { count: 1 }
+  expect mapper.report().unknown == [Region { lowest: [4], highest: [4], size: 1 }]
+
+  mapper.unskip([4])
+  expect mapper.next_trial() == [4]
+}
+
+test "a skipped check stays due, and the search stays finished" {
+  var mapper = mapper_of([4, 4])
+  follow(edit mapper, 16, s => s[0] * s[1] <= 6)
+  checks = mapper.checks(2)
+  due = checks.due.map(check => check.setting)
+  expect due[0] == [1, 4] and due[1..].sorted() == [[2, 3], [2, 4], [3, 2], [3, 3], [4, 1], [4, 2]]
+
+  mapper.skip([1, 4])
+  expect mapper.checks(2) == checks and mapper.next_trial() is none
+}
+
 test "the failure says how many skipped settings are unknown" {
   expect "{OnlySkippedLeft { count: 1 }}" == "only 1 skipped setting is still unknown"
   expect "{OnlySkippedLeft { count: 2 }}" == "only 2 skipped settings are still unknown"
@@ -116,6 +143,20 @@ test "the broker is mapped without driving a million KB, and can be resumed at e
 
   expect mapper.trials()[..8] == unhindered.trials()[..8] and mapper.skipped().has([5000, 256, 1])
   expect mapper.trials().size <= 51 and mapper.report() == unhindered.report()
+}
+
+test "README.md's skipping loop maps the broker in 42 trials, and skips one setting" {
+  var mapper = broker()
+  while mapper.next_trial() is some(setting) {
+    if setting[0] * setting[1] >= 1_000_000 {
+      mapper.skip(setting)
+    } else {
+      mapper.record(setting, if broker_holds(setting) { :passed } else { :failed })
+    }
+  }
+
+  expect mapper.trials().size == 42 and mapper.unknown_count() == 0
+  expect mapper.skipped() == [[5000, 256, 1]] and mapper.verdict_of([5000, 256, 1]) == :failed
 }
 
 test "a simple edge is still found quickly when its gamble is skipped" {

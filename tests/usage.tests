@@ -1,4 +1,4 @@
-import boundary { Conflict, Dial, Mapper, Trial, Verdict }
+import boundary { Conflict, Dial, Mapper, SettingError, Trial, Verdict }
 
 fn load_mapper() -> Mapper<Int> {
   Mapper.new([
@@ -79,6 +79,38 @@ test "a report prints as a table" {
                      100     16 to 64
                      1000    1 to 64
     """
+}
+
+fn timeout_and_users() -> Mapper<Int> {
+  Mapper.new([
+    Dial { name: "timeout", levels: [30, 10, 5] },
+    Dial { name: "users", levels: [1, 2] },
+  ])
+}
+
+test "a range of unknown levels prints in the dial's own order" {
+  var mapper = timeout_and_users()
+  mapper.record([30, 2], :passed)
+  expect "{mapper.report()}" == """
+                     timeout  users
+    highest passing  30       2
+    lowest failing   (none)
+    unknown          10 to 5  1 to 2
+    """
+}
+
+test "when two things are wrong with the dials, the first is named" {
+  (valid, empty) = (Dial<Int> { name: "a", levels: [1] }, Dial<Int> { name: "a", levels: [] })
+  expect Mapper.new([valid, empty]) fails error and "{error}" == "two dials are called a"
+  expect Mapper.new([empty, valid]) fails error and "{error}" == "the dial a has no levels"
+}
+
+test "when two things are wrong with a setting, its size is named, or else the first dial" {
+  var mapper = timeout_and_users()
+  expect mapper.record([7, 7], :passed) fails SettingError(error)
+    and "{error}" == "the setting has a level that the dial timeout doesn't"
+  expect mapper.record([7, 7, 7], :passed) fails SettingError(error)
+    and "{error}" == "the setting has 3 levels for 2 dials"
 }
 
 type Option = disk(Disk) | users(Int)

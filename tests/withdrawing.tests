@@ -1,6 +1,6 @@
 // Takes back trials that didn't hold up.
 import boundary { Conflict, Dial, Mapper, Trial, WithdrawalError }
-import ./searches { broker, broker_holds, follow, four_trials, mapper_of }
+import ./searches { broker, broker_holds, follow, four_trials, mapper_of, twelve_settings }
 
 fn numbers(trials: [Trial<Int>]) -> List<Int> { trials.map(trial => trial.number) }
 
@@ -115,4 +115,16 @@ test "whichever trial is withdrawn from a finished search, it goes on as a new m
 test "so does a search that's in the middle of its gambles" {
   budget = each(7..=20)
   expect_as_if_never_run(mapper_of([10, 10, 10]), budget, s => s[0] <= 7 and s[1] <= 3)
+}
+
+test "a mapper that's resumed after a withdrawal numbers the standing trials from 1" {
+  var mapper = four_trials(), resumed = twelve_settings()
+  mapper.withdraw([2])
+  for trial in mapper.trials() { resumed.record(trial.setting, trial.verdict) }
+  expect numbers(mapper.trials()) == [1, 3, 4]
+  expect numbers(resumed.trials()) == [1, 2, 3] and resumed.withdrawn().is_empty()
+  expect resumed.report() == mapper.report() and resumed.next_trial() == mapper.next_trial()
+
+  expect mapper.record([10, 64], :failed) fails Conflict { earlier: Trial { number: 4, .. } }
+  expect resumed.record([10, 64], :failed) fails Conflict { earlier: Trial { number: 3, .. } }
 }
