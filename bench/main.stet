@@ -1,30 +1,27 @@
 // Counts the trials that several kinds of edge take. Then times searches of several sizes, on a
 // system that passes while the sum of its levels' squares is under a limit.
-import boundary { Dial, Mapper }
+import ../tests/searches { finish, mapper_of }
 
-// Each dial's levels count from 1.
 fn count_trials(dial_count: Size, level_count: Size, edge: Str, passes: fn([Int]) -> Bool) {
-  levels = List.filled_by(level_count, level => level + 1)
-  var mapper = Mapper<Int>.new(List.filled_by(dial_count, n => Dial { name: "{n}", levels }))
-  while mapper.next_trial() is some(setting) {
-    mapper.record(setting, if passes(setting) { :passed } else { :failed })
-  }
-
+  var mapper = mapper_of(List.filled(dial_count, level_count))
+  finish(edit mapper, passes)
   Console.print("{dial_count} dials of {level_count} levels, {edge}: {mapper.trials().size} trials")
 }
 
+// Squares each level's distance from the lowest.
+fn squares_of(levels: [Int]) -> Int { levels.sum(level => (level - 1) * (level - 1)) }
+
 fn time_search(dial_count: Size, level_count: Size, budget: Int) {
-  levels = List.filled_by(level_count, level => level)
-  var mapper = Mapper<Int>.new(List.filled_by(dial_count, n => Dial { name: "{n}", levels }))
+  var mapper = mapper_of(List.filled(dial_count, level_count))
   setting_count = mapper.unknown_count()
-  limit = dial_count * levels.sum(level => level * level) / level_count
+  limit = dial_count * squares_of(List.filled_by(level_count, at => at + 1)) / level_count
 
   start = Clock.monotonic()
   var slowest = 0s
   for _ in 0..budget {
     asked = Clock.monotonic()
     setting = mapper.next_trial() else break
-    mapper.record(setting, if setting.sum(n => n * n) <= limit { :passed } else { :failed })
+    mapper.record(setting, if squares_of(setting) <= limit { :passed } else { :failed })
     slowest = max(slowest, Clock.monotonic() - asked)
   }
 

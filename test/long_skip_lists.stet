@@ -1,18 +1,11 @@
 // Skipping most of a large grid takes seconds. It's a script because a test's clock is simulated.
-import boundary { Dial, Mapper, SettingError }
+import boundary { Mapper, SettingError }
 import random
-
-// Each dial's levels count from 1.
-fn mapper_of(sizes: [Size]) -> Mapper<Int> {
-  Mapper.new(List.filled_by(sizes.size, n => Dial {
-    name: "{n}",
-    levels: List.filled_by(sizes[n], level => level + 1),
-  }))
-}
+import ../tests/searches { all_settings, mapper_of }
 
 // Follows README.md's skipping loop, until it ends or the time is up. The first dial passes up to
 // `edge`, and the rig can drive it up to `reach`.
-fn after_skipping_loop(sizes: [Size], edge: Int, reach: Int, limit: Duration) -> Mapper<Int> {
+fn after_skipping_loop(sizes: [Int], edge: Int, reach: Int, limit: Duration) -> Mapper<Int> {
   var mapper = mapper_of(sizes)
   start = Clock.monotonic()
   while Clock.monotonic() - start < limit {
@@ -61,12 +54,8 @@ fn is_quick(settings: [List<Int>], order: Order, call: fn([Int]) fails SettingEr
 }
 
 // Skips all but the first 100,000 of a million settings, and then unskips them.
-fn long_list_is_quick(sizes: [Size], order: Order) -> Bool {
-  var mapper = mapper_of(sizes), settings: List<List<Int>> = [[]]
-  for size in sizes {
-    settings = settings.flat_map(start => List.filled_by(size, level => start + [level + 1]))
-  }
-
+fn long_list_is_quick(sizes: [Int], order: Order) -> Bool {
+  var mapper = mapper_of(sizes), settings = all_settings(sizes)
   settings.remove_range(0, 100_000)
   is_quick(settings, order, setting => mapper.skip(setting))
     and mapper.skipped() == settings

@@ -1,6 +1,6 @@
 // On 3 dials of 100,000 levels, 200 proposals are skipped in a row, and each is a good one. That
 // settles nothing, and takes under 2 seconds. This is a script because a test's clock is simulated.
-import boundary { Dial, Mapper }
+import ../tests/searches { mapper_of }
 
 const top = 100_000
 
@@ -11,8 +11,7 @@ fn sure_to_settle(s: [Int]) -> Int {
 
 fn main() -> u8 {
   start = Clock.monotonic()
-  levels = List.filled_by(top, level => level + 1)
-  var mapper = Mapper<Int>.new(List.filled_by(3, n => Dial { name: "{n}", levels }))
+  var mapper = mapper_of(List.filled(3, top))
   before = mapper.report()
   for _ in 0..200 { mapper.skip(mapper.next_trial() else return 1) }
   taken = Clock.monotonic() - start

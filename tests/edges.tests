@@ -1,7 +1,7 @@
 // Counts the trials that whole searches take, on simple edges and on curved ones.
 import boundary { Conflict, Mapper, Verdict }
 import random
-import ./searches { broker, broker_holds, follow, mapper_of, product_of }
+import ./searches { broker, broker_holds, follow, is_within, mapper_of, product_of }
 
 // Runs a search, which has to be over within this many trials.
 fn finished(sizes: [Int], most_trials: Int, passes: fn([Int]) -> Bool) -> Mapper<Int> {
@@ -35,9 +35,7 @@ test "a dial of 1,000 levels takes ten trials, even between two dials of one lev
 
 // A setting passes if it's at or below `limits`. Checks the whole map, and the count of trials.
 fn expect_limits_found(sizes: [Int], limits: [Int], most_trials: Int) {
-  report = finished(sizes, most_trials, setting => {
-    every dial in 0..sizes.size { setting[dial] <= limits[dial] }
-  }).report()
+  report = finished(sizes, most_trials, setting => is_within(setting, limits)).report()
 
   var just_over = List<List<Int>>()
   for dial, limit in reverse limits {

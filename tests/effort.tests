@@ -1,9 +1,10 @@
 // Checks that trials aren't wasted, on pretend systems with edges of several shapes.
-import boundary { Dial, Mapper, Verdict }
+import boundary { Verdict }
 import random
 import ../search/choice
 import ../search/grid { Region, Span }
 import ../search/knowledge { Knowledge, Trial }
+import ./searches { all_settings, finish, follow, is_within, mapper_of }
 
 type System = additive | multiplied | bottleneck | spherical
 
@@ -23,41 +24,26 @@ fn System.passes(self, turned: [F64], limit: F64) -> Bool {
   }
 }
 
-fn mapper_of(sizes: [Int]) -> Mapper<Int> {
-  Mapper.new(List.filled_by(sizes.size, n => Dial {
-    name: "dial {n}",
-    levels: List.filled_by(sizes[n], level => level + 1),
-  }))
-}
-
 fn System.verdict(self, setting: [Int], sizes: [Int], limit: F64) -> Verdict {
   turned = List.filled_by(sizes.size, dial => F64(setting[dial]) / F64(sizes[dial]))
   if @passes(turned, limit) { :passed } else { :failed }
 }
 
-fn is_at_or_below(a: [Int], b: [Int]) -> Bool {
-  every dial in 0..a.size { a[dial] <= b[dial] }
-}
-
 // Counts the trials of a slow search that weighs every unknown setting, and tries the one that
 // settles the most in its worst case.
 fn exhaustive_trial_count(system: System, sizes: [Int], limit: F64) -> Int {
-  var unknown: List<List<Int>> = [[]], count = 0
-  for size in sizes {
-    unknown = unknown.flat_map(start => List.filled_by(size, level => start + [level + 1]))
-  }
-
+  var unknown = all_settings(sizes), count = 0
   loop {
     at = unknown.find_max_by(setting => {
-      if_passed = unknown.count(other => is_at_or_below(other, setting))
-      if_failed = unknown.count(other => is_at_or_below(setting, other))
+      if_passed = unknown.count(other => is_within(other, setting))
+      if_failed = unknown.count(other => is_within(setting, other))
       (min(if_passed, if_failed), max(if_passed, if_failed))
     }) else return count
 
     best = copy unknown[at]
     match system.verdict(best, sizes, limit) {
-      :passed => unknown.retain(other => not is_at_or_below(other, best))
-      :failed => unknown.retain(other => not is_at_or_below(best, other))
+      :passed => unknown.retain(other => not is_within(other, best))
+      :failed => unknown.retain(other => not is_within(best, other))
     }
 
     count += 1
@@ -72,10 +58,7 @@ test "whole searches take at most a tenth more trials than if every setting were
   for system in System.all {
     for limit in [0.3, 0.6, 0.9] {
       var mapper = mapper_of(sizes)
-      while mapper.next_trial() is some(setting) {
-        mapper.record(setting, system.verdict(setting, sizes, limit))
-      }
-
+      finish(edit mapper, s => system.verdict(s, sizes, limit) is :passed)
       trial_count += mapper.trials().size
       exhaustive_count += exhaustive_trial_count(system, sizes, limit)
     }
@@ -100,8 +83,8 @@ fn progress_without_gambles(system: System, sizes: [Int], limit: F64, budget: In
 fn progress(system: System, sizes: [Int], limit: F64, budget: Int) -> List<Int> {
   var mapper = mapper_of(sizes), settled = List<Int>()
   setting_count = mapper.unknown_count()
-  while settled.size < budget and mapper.next_trial() is some(setting) {
-    mapper.record(setting, system.verdict(setting, sizes, limit))
+  while settled.size < budget and mapper.unknown_count() > 0 {
+    follow(edit mapper, 1, s => system.verdict(s, sizes, limit) is :passed)
     settled.push(setting_count - mapper.unknown_count())
   }
 
@@ -142,11 +125,7 @@ test "a hundred trials settle most of a trillion settings" {
   system = each(System.all)
   sizes = [10_000, 10_000, 10_000]
   var mapper = mapper_of(sizes)
-  for _ in 0..100 {
-    setting = mapper.next_trial() else break
-    mapper.record(setting, system.verdict(setting, sizes, 0.6))
-  }
-
+  follow(edit mapper, 100, s => system.verdict(s, sizes, 0.6) is :passed)
   expect mapper.unknown_count() < 300_000_000_000
 }
 
@@ -178,10 +157,7 @@ test "exactly as many settings as an Int holds can be searched, and one more is 
 
 test "there can be any number of dials, if most have one level" {
   var mapper = mapper_of(List.filled(300, 1) + [7] + List.filled(300, 1))
-  while mapper.next_trial() is some(setting) {
-    mapper.record(setting, if setting[300] <= 5 { :passed } else { :failed })
-  }
-
+  finish(edit mapper, s => s[300] <= 5)
   expect mapper.trials().map(trial => trial.setting[300]) == [4, 6, 5]
 }
 
@@ -191,11 +167,7 @@ test "a hundred trials on six dials leave a list of regions that's kept short by
   var region_count = 0
   for system in System.all {
     var mapper = mapper_of(sizes)
-    for _ in 0..100 {
-      setting = mapper.next_trial() else break
-      mapper.record(setting, system.verdict(setting, sizes, 0.6))
-    }
-
+    follow(edit mapper, 100, s => system.verdict(s, sizes, 0.6) is :passed)
     region_count += mapper.report().unknown.size
   }
 

@@ -1,18 +1,12 @@
 import boundary { Conflict, Dial, Mapper, SettingError, Trial, Verdict }
-
-fn load_mapper() -> Mapper<Int> {
-  Mapper.new([
-    Dial { name: "users", levels: [10, 100, 1000] },
-    Dial { name: "size", levels: [1, 4, 16, 64] },
-  ])
-}
+import ./searches { mapper_of, twelve_settings }
 
 fn try_load(setting: [Int]) -> Verdict {
   if setting[0] * setting[1] <= 1000 { :passed } else { :failed }
 }
 
 test "a search ends with the right verdict for every setting" {
-  var mapper = load_mapper()
+  var mapper = twelve_settings()
   while mapper.next_trial() is some(setting) { mapper.record(setting, try_load(setting)) }
 
   expect mapper.trials().size < 12
@@ -21,7 +15,7 @@ test "a search ends with the right verdict for every setting" {
 }
 
 test "a verdict against the ordering is rejected with the trial that it conflicts with" {
-  var mapper = load_mapper()
+  var mapper = twelve_settings()
   mapper.record([100, 4], :passed)
   mapper.record([100, 16], :failed)
   pass = Trial<Int> { number: 1, setting: [100, 4], verdict: :passed }
@@ -36,19 +30,19 @@ test "a verdict against the ordering is rejected with the trial that it conflict
 }
 
 test "a setting that isn't on the dials is rejected" {
-  var mapper = load_mapper()
+  var mapper = twelve_settings()
   expect mapper.record([50, 4], :passed) fails :unknown_level("users")
   expect mapper.verdict_of([10]) fails :wrong_size(2, 1)
   expect mapper.trials().is_empty()
 }
 
 test "a search that's resumed from its trials goes on in the same way" {
-  var first = load_mapper(), second = load_mapper()
+  var first = twelve_settings(), second = twelve_settings()
   while first.next_trial() is some(setting) {
     expect second.next_trial() == setting
     first.record(setting, try_load(setting))
 
-    second = load_mapper()
+    second = twelve_settings()
     for trial in first.trials() { second.record(trial.setting, trial.verdict) }
   }
 
@@ -67,11 +61,11 @@ test "levels can be text" {
 }
 
 test "a report prints as a table" {
-  var mapper = load_mapper()
+  var mapper = twelve_settings()
   mapper.record([100, 4], :passed)
   mapper.record([10, 16], :passed)
   expect "{mapper.report()}" == """
-                     users   size
+                     users   message KB
     highest passing  10      16
                      100     4
     lowest failing   (none)
@@ -128,9 +122,8 @@ test "a variant lets each dial have its own kind of level" {
 }
 
 test "ramping one dial down leaves three unknown regions, and not one for each step" {
-  levels = List.filled_by(100, n => n + 1)
-  var mapper = Mapper<Int>.new([Dial { name: "users", levels }, Dial { name: "size", levels }])
-  for users in reverse levels {
+  var mapper = mapper_of([100, 100])
+  for users in reverse 1..=100 {
     mapper.record([users, 25], if users <= 75 { :passed } else { :failed })
   }
 

@@ -1,5 +1,5 @@
 // Takes back trials that didn't hold up.
-import boundary { Conflict, Dial, Mapper, Trial, WithdrawalError }
+import boundary { Conflict, Mapper, Trial, WithdrawalError }
 import ./searches { broker, broker_holds, follow, four_trials, mapper_of, twelve_settings }
 
 fn numbers(trials: [Trial<Int>]) -> List<Int> { trials.map(trial => trial.number) }
@@ -60,11 +60,7 @@ test "a withdrawal names the first number that doesn't stand, and then changes n
   mapper.withdraw([4, 1, 2])
   expect mapper.unknown_count() == 12 and numbers(mapper.withdrawn()) == [1, 2, 3, 4]
   expect mapper.checks(2).due.is_empty()
-  expect mapper.next_trial()
-    == Mapper<Int>.new([
-      Dial { name: "users", levels: [10, 100, 1000] },
-      Dial { name: "message KB", levels: [1, 4, 16, 64] },
-    ]).next_trial()
+  expect mapper.next_trial() == twelve_settings().next_trial()
 }
 
 test "no number is too far out of range to be refused" {

@@ -1,4 +1,5 @@
-// Searches that several files of tests share.
+// Searches that the tests, the timed scripts and the bench share. This isn't a .tests file, because
+// a script or a bench can't import one.
 import boundary { Dial, Mapper }
 
 // Each dial's levels count from 1.
@@ -9,11 +10,28 @@ pub fn mapper_of(sizes: [Int]) -> Mapper<Int> {
   }))
 }
 
+// Every setting of `mapper_of(sizes)`, by the first dial's levels, then the second's, and so on.
+pub fn all_settings(sizes: [Int]) -> List<List<Int>> {
+  var settings: List<List<Int>> = [[]]
+  for size in sizes {
+    settings = settings.flat_map(start => List.filled_by(size, level => start + [level + 1]))
+  }
+
+  settings
+}
+
+// Runs up to `budget` proposals, and records their verdicts.
 pub fn follow(edit mapper: Mapper<Int>, budget: Int, passes: fn([Int]) -> Bool) {
   for _ in 0..budget {
     setting = mapper.next_trial() else break
     mapper.record(setting, if passes(setting) { :passed } else { :failed })
   }
+}
+
+// Runs every proposal. Each settles at least one setting, so this budget can't run out.
+pub fn finish(edit mapper: Mapper<Int>, passes: fn([Int]) -> Bool) {
+  budget = mapper.unknown_count()
+  follow(edit mapper, budget, passes)
 }
 
 pub fn is_within(setting: [Int], limits: [Int]) -> Bool {
