@@ -1,17 +1,10 @@
 import random
+import ../tests/grids { all_points, blank, region_of }
 import ./knowledge { Knowledge, Trial }
 
-fn blank(sizes: [Int]) -> Knowledge {
-  Knowledge.new(Region { spans: sizes.map(size => Span { low: 0, high: size - 1 }) })
-}
-
 fn unknown_points(known: Knowledge) -> List<Point> {
-  var points: List<Point> = [[]]
-  for span in known.whole.spans {
-    points = points.flat_map(start => List.filled_by(span.size(), at => start + [Position(at)]))
-  }
-
-  points.filter(point => known.verdict_at(point) is none)
+  sizes = known.whole.spans.map(span => span.size())
+  all_points(sizes).filter(point => known.verdict_at(point) is none)
 }
 
 fn counted_gain(point: Point, points: [Point]) -> Gain {
@@ -45,13 +38,7 @@ test "one dial takes no more trials than a binary search" {
 }
 
 test "a trial may leave the centers, to settle more of several regions" {
-  left = Region { spans: [Span { low: 0, high: 2 }] }
-  right = Region { spans: [Span { low: 3, high: 8 }] }
-  expect next_point([left, right]) == [4]
-}
-
-fn region_of(ends: [(Size, Size)]) -> Region {
-  Region { spans: ends.map(((low, high)) => Span { low, high }) }
+  expect next_point([region_of([(0, 2)]), region_of([(3, 8)])]) == [4]
 }
 
 test "it may leave them along any dial" {

@@ -1,8 +1,4 @@
-import ./grid { Span }
-
-fn blank(sizes: [Int]) -> Knowledge {
-  Knowledge.new(Region { spans: sizes.map(size => Span { low: 0, high: size - 1 }) })
-}
+import ../tests/grids { blank }
 
 fn betting_on(bets: [Trial]) -> Gambler { Gambler { credit: 0, bets } }
 

@@ -1,8 +1,4 @@
-type Small = Int where 0 <= it <= 3
-
-fn region_of(ends: [(Small, Small)]) -> Region {
-  Region { spans: ends.map(((a, b)) => Span { low: min(a, b), high: max(a, b) }) }
-}
+import ../tests/grids { region_of }
 
 test is_at_or_below {
   [1, 2], [1, 2] => true

@@ -1,14 +1,12 @@
+import ../tests/grids { all_points, blank }
+
 type Small = Int where 0 <= it <= 3
 type Step = ([Small; 3], Verdict)
 
-fn cube() -> Knowledge {
-  Knowledge.new(Region { spans: List.filled(3, Span { low: 0, high: 3 }) })
-}
-
-fn all_points() -> List<Point> { List.filled_by(64, n => [n / 16, n / 4 % 4, n % 4]) }
+const cube: List<Int> = [4, 4, 4]
 
 test "a pass settles what's below it, and a failure what's above it" {
-  var knowledge = cube()
+  var knowledge = blank(cube)
   knowledge.record(Trial { point: [1, 1, 1], verdict: :passed })
   knowledge.record(Trial { point: [2, 0, 2], verdict: :failed })
 
@@ -19,7 +17,7 @@ test "a pass settles what's below it, and a failure what's above it" {
 }
 
 test "a contradiction names the earliest trial that it conflicts with" {
-  var knowledge = cube()
+  var knowledge = blank(cube)
   knowledge.record(Trial { point: [0, 0, 1], verdict: :passed })
   knowledge.record(Trial { point: [1, 2, 0], verdict: :passed })
   knowledge.record(Trial { point: [2, 2, 2], verdict: :passed })
@@ -43,19 +41,19 @@ test "the edge drops a trial that another goes beyond, and has no repeats" {
     Trial { point: [0, 1, 0], verdict: :passed },
   ]
 
-  var knowledge = cube()
+  var knowledge = blank(cube)
   for trial in trials { knowledge.record(trial) }
   expect knowledge.edge == trials[2..5]
   expect knowledge.trials == trials
 }
 
 test "each point is either settled or in one unknown region" (steps: List<Step>) {
-  var knowledge = cube()
+  var knowledge = blank(cube)
   for (point, verdict) in steps {
     knowledge.record(Trial { point: [point[0], point[1], point[2]], verdict }) catch _ {}
   }
 
-  for point in all_points() {
+  for point in all_points(cube) {
     regions = knowledge.unknown.count(region => region.has(point))
     expect regions == Int(knowledge.verdict_at(point) is none)
   }

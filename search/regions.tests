@@ -1,5 +1,7 @@
-fn rectangle(left: Size, right: Size, bottom: Size, top: Size) -> Region {
-  Region { spans: [Span { low: left, high: right }, Span { low: bottom, high: top }] }
+import ../tests/grids { all_points, region_of }
+
+fn rectangle(left: Int, right: Int, bottom: Int, top: Int) -> Region {
+  region_of([(left, right), (bottom, top)])
 }
 
 test "pieces that fit together are merged" {
@@ -13,7 +15,7 @@ test "pieces are merged along every dial, in whatever order they come" {
 
   // Two rows of two regions each, mixed up, with the hole taking the lowest level of a third dial.
   cut = [0, 1, 2].filter(dial => dial != along and dial != across)[0]
-  whole = Region { spans: List.filled(6, Span { low: 0, high: 9 }) }
+  whole = region_of(List.filled(6, (0, 9)))
   (first, second) = (Span { low: 0, high: 3 }, Span { low: 4, high: 9 })
   near = whole.with_span(across, Span { low: 0, high: 2 })
   far = whole.with_span(across, Span { low: 5, high: 9 })
@@ -42,17 +44,14 @@ test "a region that misses the hole stays in one piece" {
 type Small = Int where 0 <= it <= 3
 type Ends = [(Small, Small); 3]
 
-fn region_of(ends: Ends) -> Region {
-  Region { spans: ends.map(((a, b)) => Span { low: min(a, b), high: max(a, b) }) }
-}
+fn drawn(ends: Ends) -> Region { region_of(ends.map(((a, b)) => (Int(a), Int(b)))) }
 
 test "each point outside the holes is in one piece" (start: Ends, holes: List<Ends>) {
-  var pieces: List<Region> = [region_of(start)]
-  for hole in holes { pieces = without(pieces, region_of(hole)) }
+  var pieces: List<Region> = [drawn(start)]
+  for hole in holes { pieces = without(pieces, drawn(hole)) }
 
-  for n in 0..64 {
-    point: grid.Point = [n / 16, n / 4 % 4, n % 4]
-    is_left = region_of(start).has(point) and not holes.any(hole => region_of(hole).has(point))
+  for point in all_points([4, 4, 4]) {
+    is_left = drawn(start).has(point) and not holes.any(hole => drawn(hole).has(point))
     expect pieces.count(piece => piece.has(point)) == Int(is_left)
   }
 }

@@ -2,8 +2,8 @@
 import boundary { Verdict }
 import random
 import ../search/choice
-import ../search/grid { Region, Span }
-import ../search/knowledge { Knowledge, Trial }
+import ../search/knowledge { Trial }
+import ./grids { blank }
 import ./searches { all_settings, finish, follow, is_within, mapper_of }
 
 type System = additive | multiplied | bottleneck | spherical
@@ -69,12 +69,11 @@ test "whole searches take at most a tenth more trials than if every setting were
 
 // How many settings are settled after each trial of a search that never gambles.
 fn progress_without_gambles(system: System, sizes: [Int], limit: F64, budget: Int) -> List<Int> {
-  whole = Region { spans: sizes.map(size => Span { low: 0, high: size - 1 }) }
-  var known = Knowledge.new(whole), settled = List<Int>()
+  var known = blank(sizes), settled = List<Int>()
   while settled.size < budget and choice.next_point(known.unknown) is some(point) {
     verdict = system.verdict(point.map(position => position + 1), sizes, limit)
     known.record(Trial { point, verdict })
-    settled.push(whole.size() - known.unknown_count())
+    settled.push(known.whole.size() - known.unknown_count())
   }
 
   settled
