@@ -5,29 +5,7 @@ import ../search/choice
 import ../search/knowledge { Trial }
 import ./grids { blank }
 import ./searches { all_settings, finish, follow, is_within, mapper_of }
-
-type System = additive | multiplied | bottleneck | spherical
-
-// `turned` has how far each dial is turned, from 0 to 1, and `limit` is in the same range.
-fn System.passes(self, turned: [F64], limit: F64) -> Bool {
-  count = F64(turned.size)
-  var sum = 0.0, squares = 0.0, product = 1.0
-  for x in turned {
-    (sum, squares, product) = (sum + x, squares + x * x, product * x)
-  }
-
-  match self {
-    :additive => sum / count <= limit
-    :multiplied => product <= limit.pow(count)
-    :bottleneck => turned.all(x => x <= limit)
-    :spherical => squares / count <= limit * limit
-  }
-}
-
-fn System.verdict(self, setting: [Int], sizes: [Int], limit: F64) -> Verdict {
-  turned = List.filled_by(sizes.size, dial => F64(setting[dial]) / F64(sizes[dial]))
-  if @passes(turned, limit) { :passed } else { :failed }
-}
+import ./systems { System, with_an_edge }
 
 // Counts the trials of a slow search that weighs every unknown setting, and tries the one that
 // settles the most in its worst case.
@@ -41,9 +19,10 @@ fn exhaustive_trial_count(system: System, sizes: [Int], limit: F64) -> Int {
     }) else return count
 
     best = copy unknown[at]
-    match system.verdict(best, sizes, limit) {
-      :passed => unknown.retain(other => not is_within(other, best))
-      :failed => unknown.retain(other => not is_within(best, other))
+    if system.passes(best, sizes, limit) {
+      unknown.retain(other => not is_within(other, best))
+    } else {
+      unknown.retain(other => not is_within(best, other))
     }
 
     count += 1
@@ -55,10 +34,10 @@ const shapes: List<List<Int>> = [[16, 16], [6, 6, 6], [12, 5, 3], [4, 4, 4, 4]]
 test "whole searches take at most a tenth more trials than if every setting were weighed" {
   sizes = shapes[each(0..shapes.size)]
   var trial_count = 0, exhaustive_count = 0
-  for system in System.all {
+  for system in with_an_edge {
     for limit in [0.3, 0.6, 0.9] {
       var mapper = mapper_of(sizes)
-      finish(edit mapper, s => system.verdict(s, sizes, limit) is :passed)
+      finish(edit mapper, s => system.passes(s, sizes, limit))
       trial_count += mapper.trials().size
       exhaustive_count += exhaustive_trial_count(system, sizes, limit)
     }
@@ -71,8 +50,8 @@ test "whole searches take at most a tenth more trials than if every setting were
 fn progress_without_gambles(system: System, sizes: [Int], limit: F64, budget: Int) -> List<Int> {
   var known = blank(sizes), settled = List<Int>()
   while settled.size < budget and choice.next_point(known.unknown) is some(point) {
-    verdict = system.verdict(point.map(position => position + 1), sizes, limit)
-    known.record(Trial { point, verdict })
+    passes = system.passes(point.map(position => position + 1), sizes, limit)
+    known.record(Trial { point, verdict: if passes { :passed } else { :failed } })
     settled.push(known.whole.size() - known.unknown_count())
   }
 
@@ -83,7 +62,7 @@ fn progress(system: System, sizes: [Int], limit: F64, budget: Int) -> List<Int> 
   var mapper = mapper_of(sizes), settled = List<Int>()
   setting_count = mapper.unknown_count()
   while settled.size < budget and mapper.unknown_count() > 0 {
-    follow(edit mapper, 1, s => system.verdict(s, sizes, limit) is :passed)
+    follow(edit mapper, 1, s => system.passes(s, sizes, limit))
     settled.push(setting_count - mapper.unknown_count())
   }
 
@@ -121,10 +100,10 @@ test "a search of a curved edge that stops at any point has settled nearly as mu
 }
 
 test "a hundred trials settle most of a trillion settings" {
-  system = each(System.all)
+  system = with_an_edge[each(0..with_an_edge.size)]
   sizes = [10_000, 10_000, 10_000]
   var mapper = mapper_of(sizes)
-  follow(edit mapper, 100, s => system.verdict(s, sizes, 0.6) is :passed)
+  follow(edit mapper, 100, s => system.passes(s, sizes, 0.6))
   expect mapper.unknown_count() < 300_000_000_000
 }
 
@@ -164,9 +143,9 @@ test "there can be any number of dials, if most have one level" {
 test "a hundred trials on six dials leave a list of regions that's kept short by merging" {
   sizes = List.filled(6, 10)
   var region_count = 0
-  for system in System.all {
+  for system in with_an_edge {
     var mapper = mapper_of(sizes)
-    follow(edit mapper, 100, s => system.verdict(s, sizes, 0.6) is :passed)
+    follow(edit mapper, 100, s => system.passes(s, sizes, 0.6))
     region_count += mapper.report().unknown.size
   }
 

@@ -1,12 +1,14 @@
 // Compares each proposal with the best one, on grids of many dials.
-import boundary { Dial, Mapper, Verdict }
+import boundary { Mapper, Verdict }
 import random
 import ../search/choice
-import ../search/grid { Point, Position, Region, Span }
 import ../search/knowledge { Knowledge, Trial }
+import ./grids { blank, point_of }
+import ./searches { all_settings, mapper_of, product_of }
+import ./systems { System }
 
-// A mapper, beside a plain record of which settings are unknown. A level is its own position, and
-// settings are numbered like an odometer, whose first dial turns fastest.
+// A mapper, beside a plain record of which settings are unknown. Settings are numbered like an
+// odometer, whose first dial turns fastest.
 type Survey {
   mapper: Mapper<Int>,
   sizes: List<Int>,
@@ -17,18 +19,9 @@ type Survey {
 }
 
 fn Survey.new(sizes: [Int]) -> Survey {
-  mapper = Mapper.new(List.filled_by(sizes.size, n => Dial {
-    name: "dial {n}",
-    levels: List.filled_by(sizes[n], level => Int(level)),
-  }))
-
-  var count = 1
-  for size in sizes { count *= size }
-  known = Knowledge.new(Region { spans: sizes.map(size => Span { low: 0, high: size - 1 }) })
-  Survey { mapper, sizes, is_unknown: List.filled(count, true), known }
+  is_unknown = List.filled(product_of(sizes), true)
+  Survey { mapper: mapper_of(sizes), sizes, is_unknown, known: blank(sizes) }
 }
-
-fn point_of(setting: [Int]) -> Point { setting.map(level => Position(level)) }
 
 fn Survey.is_gamble(self, proposal: [Int]) -> Bool {
   choice.next_point(@known.unknown) != point_of(proposal)
@@ -36,7 +29,7 @@ fn Survey.is_gamble(self, proposal: [Int]) -> Bool {
 
 fn Survey.number_of(self, setting: [Int]) -> Int {
   var number = 0
-  for dial, size in reverse @sizes { number = number * size + setting[dial] }
+  for dial, size in reverse @sizes { number = number * size + setting[dial] - 1 }
   number
 }
 
@@ -63,10 +56,9 @@ fn Survey.next_ordinary(edit self, run: fn([Int]) -> Verdict) -> List<Int>? {
 
 // Records every `step`th level of each dial in every combination, as an earlier sweep would have.
 fn Survey.record_sweep(edit self, step: Int, passes: fn([Int]) -> Bool) {
-  var swept: List<List<Int>> = [[]]
-  for size in reverse @sizes {
-    swept = swept.flat_map(rest => List.filled_by(size.ceil_div(step), n => [n * step] + rest))
-  }
+  swept = all_settings(@sizes.reversed())
+    .filter(setting => setting.all(level => (level - 1) % step == 0))
+    .map(setting => setting.reversed())
 
   for setting in swept {
     @tell_mapper(setting, if passes(setting) { :passed } else { :failed })
@@ -129,7 +121,7 @@ fn Survey.worst_share(edit self, trial_count: Int, passes: fn([Int]) -> Bool) ->
 
 fn Survey.some_unknown(self, edit coin: random.Rng) -> List<Int> {
   loop {
-    setting = @sizes.map(size => Int(coin.below(size)))
+    setting = @sizes.map(size => 1 + coin.below(size))
     if @is_unknown[@number_of(setting)] { return setting }
   }
 }
@@ -140,19 +132,19 @@ fn toss(edit coin: random.Rng) -> Verdict {
 
 test "a proposal doesn't get stuck where it's sure to settle 6, when another would settle 16" {
   trials: List<(List<Int>, Verdict)> = [
-    ([1, 1, 1, 1, 1, 1], :passed),
-    ([0, 2, 0, 1, 1, 0], :failed),
-    ([2, 1, 2, 2, 2, 2], :failed),
-    ([2, 1, 0, 1, 0, 1], :passed),
-    ([2, 0, 2, 0, 1, 1], :passed),
-    ([1, 0, 1, 2, 2, 1], :failed),
-    ([1, 1, 1, 0, 2, 1], :failed),
-    ([1, 2, 1, 1, 0, 1], :passed),
-    ([1, 0, 1, 2, 1, 1], :failed),
-    ([1, 1, 1, 2, 0, 1], :passed),
-    ([0, 1, 2, 1, 1, 1], :passed),
-    ([2, 0, 0, 1, 2, 1], :passed),
-    ([2, 2, 1, 1, 0, 1], :passed),
+    ([2, 2, 2, 2, 2, 2], :passed),
+    ([1, 3, 1, 2, 2, 1], :failed),
+    ([3, 2, 3, 3, 3, 3], :failed),
+    ([3, 2, 1, 2, 1, 2], :passed),
+    ([3, 1, 3, 1, 2, 2], :passed),
+    ([2, 1, 2, 3, 3, 2], :failed),
+    ([2, 2, 2, 1, 3, 2], :failed),
+    ([2, 3, 2, 2, 1, 2], :passed),
+    ([2, 1, 2, 3, 2, 2], :failed),
+    ([2, 2, 2, 3, 1, 2], :passed),
+    ([1, 2, 3, 2, 2, 2], :passed),
+    ([3, 1, 1, 2, 3, 2], :passed),
+    ([3, 3, 2, 2, 1, 2], :passed),
   ]
 
   var survey = Survey.new([3, 3, 3, 3, 3, 3])
@@ -165,8 +157,8 @@ test "a proposal doesn't get stuck where it's sure to settle 6, when another wou
 // The sweep leaves a long strip beyond its last level, and many small squares along the edge.
 test "after a coarse sweep, proposals don't go to small squares while a long strip is unknown" {
   var survey = Survey.new([300, 300])
-  survey.record_sweep(4, setting => setting.sum() <= 538)
-  expect survey.worst_share(10, setting => setting.sum() <= 538) >= 0.5
+  survey.record_sweep(4, setting => setting.sum() <= 540)
+  expect survey.worst_share(10, setting => setting.sum() <= 540) >= 0.5
 }
 
 const small_shapes: List<List<Int>> = [
@@ -191,7 +183,7 @@ test "with 500 or fewer unknown, an ordinary proposal is sure to settle at least
     }
 
     // Now and then, some other setting is recorded unasked.
-    other = sizes.map(size => Int(coin.below(size)))
+    other = sizes.map(size => 1 + coin.below(size))
     is_unasked = coin.chance(0.3) and survey.mapper.verdict_of(other) is none
     survey.record(if is_unasked { other } else { setting }, toss(edit coin))
   }
@@ -234,31 +226,13 @@ test "on 4 to 12 dials, the average proposal is sure to settle about three quart
   expect shares.all(share => share >= 0.25)
 }
 
-type Edge = additive | multiplied | nowhere_passes | everywhere_passes
-
-// `limit` is from 0 to 1, and moves the edge from the lowest setting to the highest.
-fn Edge.passes(self, setting: [Int], sizes: [Int], limit: F64) -> Bool {
-  var sum = 0.0, product = 1.0
-  for dial, level in setting {
-    turned = F64(level + 1) / F64(sizes[dial])
-    (sum, product) = (sum + turned, product * turned)
-  }
-
-  match self {
-    :additive => sum <= limit * F64(sizes.size)
-    :multiplied => product <= limit.powi(sizes.size)
-    :nowhere_passes => false
-    :everywhere_passes => true
-  }
-}
-
 // When the caller records a trial of their own, relative to each proposal's verdict.
 type OwnTrials = not_at_all | before_it | after_it
 
 // This holds whichever of the proposals the mapper takes to be gambles.
 test "with 500 or fewer unknown, one of any two proposals in a row is sure to settle half of the most" (
   seed: u16,
-  edge: Edge,
+  system: System,
   own_trials: OwnTrials,
 ) {
   set_time_limit(120s)
@@ -282,7 +256,7 @@ test "with 500 or fewer unknown, one of any two proposals in a row is sure to se
     }
 
     for one in tried {
-      passes = edge.passes(one[..used], sizes[..used], limit)
+      passes = system.passes(one[..used], sizes[..used], limit)
       survey.record(one, if passes { :passed } else { :failed })
     }
   }
@@ -293,19 +267,19 @@ const swept_shapes: List<List<Int>> = [[160, 160], [28, 28, 28], [12, 12, 12, 12
 test "after coarse sweeps, a proposal is sure to settle at least a quarter of the most" {
   set_time_limit(120s)
   sizes = swept_shapes[each(0..swept_shapes.size)]
-  (edge, limit, step) = (each(Edge.additive, Edge.multiplied), each(0.6, 0.9), each(2, 4))
+  (system, limit, step) = (each(System.additive, System.multiplied), each(0.6, 0.9), each(2, 4))
   var survey = Survey.new(sizes)
-  survey.record_sweep(step, setting => edge.passes(setting, sizes, limit))
-  expect survey.worst_share(20, setting => edge.passes(setting, sizes, limit)) >= 0.25
+  survey.record_sweep(step, setting => system.passes(setting, sizes, limit))
+  expect survey.worst_share(20, setting => system.passes(setting, sizes, limit)) >= 0.25
 }
 
 const deep_shapes: List<List<Int>> = [[5, 5, 5, 5, 5, 5], [3, 3, 3, 3, 3, 3, 3, 3, 3]]
 
-test "on four kinds of edge, the first 60 proposals are sure to settle at least a quarter of the most" {
+test "on each kind of system, the first 60 proposals are sure to settle at least a quarter of the most" {
   set_time_limit(120s)
-  (sizes, edge) = (deep_shapes[each(0..deep_shapes.size)], each(Edge.all))
+  (sizes, system) = (deep_shapes[each(0..deep_shapes.size)], each(System.all))
   var survey = Survey.new(sizes)
-  expect survey.worst_share(60, setting => edge.passes(setting, sizes, 0.6)) >= 0.25
+  expect survey.worst_share(60, setting => system.passes(setting, sizes, 0.6)) >= 0.25
 }
 
 fn Survey.share_of_best_left(self, setting: [Int]) -> F64 {
@@ -320,10 +294,10 @@ fn Survey.share_of_best_left(self, setting: [Int]) -> F64 {
 fn Survey.stand_in_shares(
   edit self,
   turns: Int,
-  edge: Edge,
+  system: System,
   can_run: fn([Int]) -> Bool,
 ) -> List<F64> {
-  var shares = List<F64>(), unhindered = Survey.new(@sizes).mapper
+  var shares = List<F64>(), unhindered = mapper_of(@sizes)
   for _ in 0..turns {
     setting = (@mapper.next_trial() catch _ { none }) else break
     if unhindered.next_trial() is some(usual) and usual != setting and not @is_gamble(usual) {
@@ -333,7 +307,7 @@ fn Survey.stand_in_shares(
     }
 
     if can_run(setting) {
-      verdict: Verdict = if edge.passes(setting, @sizes, 0.6) { :passed } else { :failed }
+      verdict: Verdict = if system.passes(setting, @sizes, 0.6) { :passed } else { :failed }
       @record(setting, verdict)
       unhindered.record(setting, verdict)
     } else {
@@ -348,39 +322,35 @@ fn Survey.stand_in_shares(
 type Gap = scattered | high_corner | low_half | middle_band
 
 fn Gap.has(self, setting: [Int], sizes: [Int]) -> Bool {
+  point = point_of(setting)
   match self {
-    :scattered => setting.sum(level => level * level) % 3 != 0
-    :high_corner => setting[0] >= sizes[0] / 2 and setting[1] >= sizes[1] / 2
-    :low_half => setting[0] <= sizes[0] / 2
-    :middle_band => (2 * setting.sum() - sizes.sum(size => size - 1)).abs() <= 3
+    :scattered => point.sum(position => position * position) % 3 != 0
+    :high_corner => point[0] >= sizes[0] / 2 and point[1] >= sizes[1] / 2
+    :low_half => point[0] <= sizes[0] / 2
+    :middle_band => (2 * point.sum() - sizes.sum(size => size - 1)).abs() <= 3
   }
 }
 
 fn Survey.skip_all(edit self, gap: Gap) {
-  var settings: List<List<Int>> = [[]]
-  for size in @sizes {
-    settings = settings.flat_map(start => List.filled_by(size, level => start + [Int(level)]))
-  }
-
-  for setting in settings {
+  for setting in all_settings(@sizes) {
     if gap.has(setting, @sizes) { @mapper.skip(setting) }
   }
 }
 
 test "with 500 or fewer unknown, a stand-in is sure to settle at least half of the most that's left" {
   set_time_limit(120s)
-  (sizes, edge, gap) = (
+  (sizes, system, gap) = (
     small_shapes[each(0..small_shapes.size)],
-    each(Edge.additive, Edge.nowhere_passes),
+    each(System.additive, System.nowhere_passes),
     each(Gap.all),
   )
   var survey = Survey.new(sizes)
-  _ = survey.stand_in_shares(400, edge, setting => not gap.has(setting, sizes))
+  _ = survey.stand_in_shares(400, system, setting => not gap.has(setting, sizes))
 }
 
 test "whatever is skipped, one of any two proposals in a row is sure to settle half of that" (
   seed: u16,
-  edge: Edge,
+  system: System,
 ) {
   set_time_limit(120s)
   var coin = random.new(seed)
@@ -397,7 +367,7 @@ test "whatever is skipped, one of any two proposals in a row is sure to settle h
     expect not (was_risky and is_risky)
     was_risky = is_risky
 
-    passes = edge.passes(setting[..used], sizes[..used], limit)
+    passes = system.passes(setting[..used], sizes[..used], limit)
     survey.record(setting, if passes { :passed } else { :failed })
   }
 }
