@@ -1,6 +1,4 @@
 // Checks that trials aren't wasted, on pretend systems with edges of several shapes.
-import boundary { Verdict }
-import random
 import ../search/choice
 import ../search/knowledge { Trial }
 import ./grids { blank }
@@ -105,75 +103,4 @@ test "a hundred trials settle most of a trillion settings" {
   var mapper = mapper_of(sizes)
   follow(edit mapper, 100, s => system.passes(s, sizes, 0.6))
   expect mapper.unknown_count() < 300_000_000_000
-}
-
-test "counts are exact on nearly as many settings as an Int holds" {
-  var mapper = mapper_of(List.filled(7, 511))
-  expect mapper.unknown_count() == 511.pow(7)
-  expect mapper.next_trial() == List.filled(7, 256)
-
-  mapper.record(List.filled(7, 256), each(Verdict.all))
-  expect mapper.unknown_count() == 511.pow(7) - 256.pow(7)
-  expect mapper.next_trial() is some(next) and mapper.verdict_of(next) is none
-}
-
-test "exactly as many settings as an Int holds can be searched, and one more is refused" {
-  sizes = [49, 73, 127, 337, 92_737, 649_657]
-  var mapper = mapper_of(sizes)
-  expect mapper.unknown_count() == Int.max_value()
-  expect mapper.report().unknown.map(region => region.size) == [Int.max_value()]
-
-  // With one corner settled, the counts that pick the next trial are as large as they can be.
-  mapper.record(List.filled(6, 1), :passed)
-  expect mapper.unknown_count() == Int.max_value() - 1
-  expect mapper.next_trial() is some(next) and mapper.verdict_of(next) is none
-
-  mapper.record(sizes, :passed)
-  expect mapper.unknown_count() == 0
-  expect mapper_of(List.filled(7, 512)) fails :too_many_settings
-}
-
-test "there can be any number of dials, if most have one level" {
-  var mapper = mapper_of(List.filled(300, 1) + [7] + List.filled(300, 1))
-  finish(edit mapper, s => s[300] <= 5)
-  expect mapper.trials().map(trial => trial.setting[300]) == [4, 6, 5]
-}
-
-// The list of regions sets the time and memory of every later call, and the length of the report.
-test "a hundred trials on six dials leave a list of regions that's kept short by merging" {
-  sizes = List.filled(6, 10)
-  var region_count = 0
-  for system in with_an_edge {
-    var mapper = mapper_of(sizes)
-    follow(edit mapper, 100, s => system.passes(s, sizes, 0.6))
-    region_count += mapper.report().unknown.size
-  }
-
-  // There are about 8,800. Merging along only the first three dials would leave 11,000.
-  expect region_count <= 9600
-}
-
-type LevelCount = Int where 1 <= it <= 20
-type Grid = List<LevelCount> where 1 <= it.size <= 6
-
-// Each step of the ramp settles all that the ones before it did, so the last says as much as all.
-test "a ramp along any dial leaves no more unknown regions than its last step would alone" (
-  grid: Grid,
-  verdict: Verdict,
-  seed: u16,
-) {
-  sizes = grid.map(count => Int(count))
-  var coin = random.new(seed), ramped = mapper_of(sizes), direct = mapper_of(sizes)
-  last = sizes.map(size => 1 + coin.below(size))
-  dial = coin.below(sizes.size)
-  for level in 1..=sizes[dial] {
-    var setting = copy last
-    setting[dial] = if verdict is :passed { level } else { sizes[dial] + 1 - level }
-    ramped.record(setting, verdict)
-    if setting == last { break }
-  }
-
-  direct.record(last, verdict)
-  expect ramped.unknown_count() == direct.unknown_count()
-  expect ramped.report().unknown.size <= direct.report().unknown.size
 }

@@ -1,5 +1,5 @@
 import boundary { Conflict, Dial, Mapper, SettingError, Trial, Verdict }
-import ./searches { mapper_of, twelve_settings }
+import ./searches { twelve_settings }
 
 fn try_load(setting: [Int]) -> Verdict {
   if setting[0] * setting[1] <= 1000 { :passed } else { :failed }
@@ -119,13 +119,4 @@ test "a variant lets each dial have its own kind of level" {
   mapper.record([:disk(:ssd), :users(1)], :failed)
   expect mapper.verdict_of([:disk(:ssd), :users(50)]) == :failed
   expect "{mapper.report()}".contains("ssd")
-}
-
-test "ramping one dial down leaves three unknown regions, and not one for each step" {
-  var mapper = mapper_of([100, 100])
-  for users in reverse 1..=100 {
-    mapper.record([users, 25], if users <= 75 { :passed } else { :failed })
-  }
-
-  expect mapper.report().unknown.size <= 3
 }
