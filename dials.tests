@@ -28,7 +28,7 @@ test "a setting needs one declared level for each dial" {
   expect panel.point_of([1, 2]) fails :unknown_level("b")
 }
 
-test "errors say what's wrong" {
+test "each error in a dial or a setting says what's wrong" {
   expect "{DialError.repeated_level("users", 2)}"
     == "the dial users repeats an earlier level at index 2"
   expect "{SettingError.wrong_size(2, 1)}" == "the setting has 1 level for 2 dials"

@@ -41,7 +41,7 @@ test "a trial may leave the centers, to settle more of several regions" {
   expect next_point([region_of([(0, 2)]), region_of([(3, 8)])]) == [4]
 }
 
-test "it may leave them along any dial" {
+test "a trial may leave the regions' centers along any dial" {
   dial = each(0..12)
   whole = blank(List.filled(12, 3)).whole
   left = whole.with_span(dial, Span { low: 0, high: 2 })

@@ -4,7 +4,7 @@ fn rectangle(left: Int, right: Int, bottom: Int, top: Int) -> Region {
   region_of([(left, right), (bottom, top)])
 }
 
-test "pieces that fit together are merged" {
+test "pieces of regions that fit together are merged" {
   stairs = [rectangle(4, 5, 0, 9), rectangle(0, 1, 4, 9), rectangle(2, 3, 2, 9)]
   expect without(stairs, rectangle(0, 9, 0, 6)) == [rectangle(0, 5, 7, 9)]
 }

@@ -37,7 +37,7 @@ test "no check is due for one run or fewer" {
   expect four_trials().checks(each(1, 0, -1, Int.min_value())).due.is_empty()
 }
 
-test "ties go by the order of the levels, whatever the verdict" {
+test "checks with the same stake go by the order of the levels, whatever the verdict" {
   var mapper = Mapper<Text>.new([
     Dial { name: "disk", levels: ["ssd", "hdd", "tape"] },
     Dial { name: "tls", levels: ["off", "on"] },
@@ -127,11 +127,11 @@ test "3 dials of 1,000 levels are confirmed within 130 runs, whichever one is wr
   expect runs_on_long_dials(run => run == wrong_run) <= 130
 }
 
-test "they're confirmed within 170 runs if every tenth is wrong" {
+test "3 dials of 1,000 levels are confirmed within 170 runs, if every tenth run is wrong" {
   expect runs_on_long_dials(run => run % 10 == 0) <= 170
 }
 
-test "whichever run is wrong, other simple edges are confirmed in few runs too" {
+test "simple edges on 4 and 6 dials of 10 are confirmed in few runs, whichever one is wrong" {
   (limits, most_runs) = each(([10, 10, 10, 10, 10, 10][..], 30), ([7, 3, 9, 5][..], 60))
   var sound = mapper_of(List.filled(limits.size, 10))
   wrong_run = each(0..=most_runs)
@@ -168,7 +168,7 @@ test "confirming the broker takes 86 runs, of which 43 are checks" {
   expect confirmed.runs == 86 and confirmed.checks == 43
 }
 
-test "whichever run gives the wrong verdict, the same map is confirmed within 88 runs" {
+test "whichever run is wrong, the broker's true map is confirmed within 88 runs" {
   var sound = broker()
   follow(edit sound, 1000, broker_holds)
 

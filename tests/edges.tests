@@ -24,7 +24,10 @@ test "if everything fails on 6 dials of 10, ten trials show it" {
 type LevelCount = Int where 1 <= it <= 30
 type Grid = List<LevelCount> where 1 <= it.size <= 8
 
-test "ten trials show that on any other grid too" (grid: Grid, passes: Bool) {
+test "if everything passes or everything fails, ten trials show it on any grid" (
+  grid: Grid,
+  passes: Bool,
+) {
   _ = finished(grid.map(count => Int(count)), 10, _ => passes)
 }
 
@@ -53,7 +56,7 @@ test "a limit on any one of 5 dials of 8 takes at most 35 trials, wherever it li
   expect_limits_found(List.filled(5, 8), limits, 35)
 }
 
-test "a limit on each of 4 dials of 10 takes at most 70 trials" {
+test "limits of 7, 3, 9 and 5 on 4 dials of 10 take at most 70 trials" {
   report = finished([10, 10, 10, 10], 70, s => s[0] <= 7 and s[1] <= 3 and s[2] <= 9 and s[3] <= 5)
     .report()
 
@@ -61,7 +64,7 @@ test "a limit on each of 4 dials of 10 takes at most 70 trials" {
   expect report.lowest_failing == [[1, 1, 1, 6], [1, 1, 10, 1], [1, 4, 1, 1], [8, 1, 1, 1]]
 }
 
-test "that holds for all 10,000 places that those limits can lie" {
+test "a limit on each of 4 dials of 10 takes at most 70 trials, wherever the limits lie" {
   set_time_limit(120s)
   (a, b) = (each(1..=10), each(1..=10))
   for c in 1..=10 {
@@ -79,7 +82,7 @@ const other_grids: List<(List<Int>, Int, Int)> = [
   ([4, 4, 4, 4, 4, 4, 4, 4], 45, 80),
 ]
 
-test "on other grids, a limit on one dial or on all of them takes few trials" {
+test "on 2 to 8 dials, a limit on one dial or on all of them takes few trials" {
   set_time_limit(120s)
   (sizes, most_for_one, most_for_all) = other_grids[each(0..other_grids.size)]
   var coin = random.new(u16(each(0..12)))
@@ -107,7 +110,7 @@ test "a product of any two of 5 dials of 8 takes at most 120 trials" {
   })
 }
 
-test "that holds for any limit on the product" {
+test "a product of two of 5 dials of 8 takes at most 120 trials, whatever its limit" {
   limit = each(1..=64)
   _ = finished(List.filled(5, 8), 120, s => s[1] * s[3] <= limit)
 }
@@ -131,7 +134,7 @@ test "a product of 3 dials of 10 takes at most 151 trials, where it took 126 wit
   _ = finished([10, 10, 10], 151, s => product_of(s) <= 125)
 }
 
-test "a product of 4 dials of 10 takes at most 1,064 trials, and the first 30 settle nearly as much" {
+test "a product of 4 dials of 10 takes at most 1,064 trials, and the first 30 settle 4,400 settings" {
   var mapper = mapper_of([10, 10, 10, 10])
   follow(edit mapper, 30, s => product_of(s) <= 625)
   expect mapper.unknown_count() <= 5600
@@ -176,12 +179,12 @@ test "repeating a verdict, having one rejected, or resuming doesn't change the b
   expect_repeatable(broker(), broker_holds)
 }
 
-test "nor does it change those of a search that wins and loses many gambles" {
+test "repeats, rejections and resuming don't change a search that wins and loses many gambles" {
   expect_repeatable(mapper_of([10, 10, 10, 10]), s => s[0] <= 7 and s[1] <= 3 and s[3] <= 5)
   expect_repeatable(mapper_of([8, 8, 8, 8]), s => s[1] * s[3] <= 20)
 }
 
-test "a simple edge is found as quickly after earlier results are brought in" {
+test "a limit on one of 5 dials of 8 takes at most 35 trials after earlier results are brought in" {
   var mapper = mapper_of(List.filled(5, 8)), coin = random.new(u16(each(0..5)))
   for _ in 0..each(1, 10, 100) {
     setting = List.filled_by(5, _ => 1 + coin.below(8))

@@ -348,7 +348,7 @@ test "with 500 or fewer unknown, a stand-in is sure to settle at least half of t
   _ = survey.stand_in_shares(400, system, setting => not gap.has(setting, sizes))
 }
 
-test "whatever is skipped, one of any two proposals in a row is sure to settle half of that" (
+test "whatever is skipped, one of two proposals in a row is sure to settle half of the most that's left" (
   seed: u16,
   system: System,
 ) {
@@ -374,7 +374,7 @@ test "whatever is skipped, one of any two proposals in a row is sure to settle h
 
 type Skipping = as_proposed | beforehand
 
-test "on 2 to 12 dials, a stand-in is sure to settle a quarter of that, and on average three quarters" {
+test "a stand-in is sure to settle a quarter of the most that's left, and on average three quarters" {
   set_time_limit(120s)
   skipping = each(Skipping.all)
   var shares = List<F64>()

@@ -40,7 +40,7 @@ test "skipped settings are listed once each and in order, and must be on the dia
   expect mapper.skipped() == [[10, 4], [10, 64]]
 }
 
-test "they go by the order in which the levels were declared" {
+test "skipped settings are listed in the order in which the levels were declared" {
   var mapper = Mapper<Text>.new([Dial { name: "disk", levels: ["ssd", "hdd", "tape"] }])
   for disk in ["hdd", "tape", "ssd"] { mapper.skip([disk]) }
   expect mapper.skipped() == [["ssd"], ["hdd"], ["tape"]]
@@ -120,7 +120,7 @@ test "a skipped check stays due, and the search stays finished" {
   expect mapper.checks(2) == checks and mapper.next_trial() is none
 }
 
-test "the failure says how many skipped settings are unknown" {
+test "`OnlySkippedLeft` says how many skipped settings are unknown" {
   expect "{OnlySkippedLeft { count: 1 }}" == "only 1 skipped setting is still unknown"
   expect "{OnlySkippedLeft { count: 2 }}" == "only 2 skipped settings are still unknown"
 }
@@ -194,7 +194,7 @@ test "if everything passes and the highest setting is skipped, 60 trials settle 
     == List.filled_by(6, lowered => List.filled_by(6, dial => 10 - Int(dial == lowered)))
 }
 
-test "so they do if everything fails and the lowest is skipped" {
+test "if everything fails and the lowest setting is skipped, 60 trials settle the rest" {
   mapper = finished_without(List.filled(6, 1), List.filled(6, 10), 60, _ => false)
   expect mapper.next_trial() fails OnlySkippedLeft { count: 1 }
 }

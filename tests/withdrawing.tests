@@ -63,7 +63,7 @@ test "a withdrawal names the first number that doesn't stand, and then changes n
   expect mapper.next_trial() == twelve_settings().next_trial()
 }
 
-test "no number is too far out of range to be refused" {
+test "withdrawing a number that was never given is refused, however far out of range" {
   var mapper = four_trials()
   number = each(Int.min_value(), -1, 5, Int.max_value())
   expect mapper.withdraw([number]) fails :never_given(number)
@@ -108,7 +108,7 @@ test "whichever trial is withdrawn from a finished search, it goes on as a new m
   expect_as_if_never_run(mapper_of(List.filled(5, 8)), 1000, s => s[2] <= 4)
 }
 
-test "so does a search that's in the middle of its gambles" {
+test "whichever trial is withdrawn amid a search's gambles, it goes on as a new mapper would" {
   budget = each(7..=20)
   expect_as_if_never_run(mapper_of([10, 10, 10]), budget, s => s[0] <= 7 and s[1] <= 3)
 }
