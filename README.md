@@ -278,7 +278,8 @@ calls if you also call `sort_by_int` or `unicode.format_table`.
 tests/model.tests compares the mapper with a plain model that looks at every setting,
 tests/proposals.tests compares each proposal with the best one, and tests/edges.tests counts the
 trials of whole searches. test/long_searches.stet times the checks and a withdrawal,
-test/many_skips.stet 200 skips in a row, and test/long_skip_lists.stet nearly a million.
+test/stand_ins_in_a_row.stet 200 stand-ins, and test/skipping_most_of_a_grid.stet nearly a million
+skips.
 
 ## How far it scales
 No search can finish without trying every setting on the edge, so a large map takes many trials.
