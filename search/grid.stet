@@ -284,8 +284,3 @@ pub proof fn count_still_fits(region: Region, dial: Int, count: Int, factor: Int
 
   products.prefixes_are_smaller(widths(region))
 }
-
-pub proof fn parts_are_smaller(regions: [Region]) {
-  claim every region in regions { volume(region) <= total_volume(regions) }
-  claim every size in 0..=regions.size { total_volume(regions[..size]) <= total_volume(regions) }
-}
