@@ -54,8 +54,8 @@ pub fn stand_in(unknown: [Region], skips: Skips) -> Point? {
   }
 
   // Regions that are wholly skipped would crowd the others out of the few that are tried.
-  open = unknown.filter(region => skips.point_left_in(region) is not none)
-  starts = promising(open).filter_map(at => skips.point_left_in(open[at]))
+  usable = unknown.filter(region => skips.point_left_in(region) is not none)
+  starts = promising(usable).filter_map(at => skips.point_left_in(usable[at]))
   best_from(starts, unknown, skips)
 }
 
@@ -299,10 +299,10 @@ fn best_position(sections: [Section], point: Point, dial: Size, skips: Skips) ->
 
   start = point[dial]
   var moved = copy point
-  var reach = Span { low: start, high: start }
-  for section in sections { reach = reach.joined(section.span) }
+  var extent = Span { low: start, high: start }
+  for section in sections { extent = extent.joined(section.span) }
 
-  var best = start, best_score = gain_along(sections, start).score(), step = reach.size()
+  var best = start, best_score = gain_along(sections, start).score(), step = extent.size()
   while step > 1 {
     invariant moved.size == point.size and moved == point.with_item_at(dial, moved[dial])
 
@@ -311,7 +311,7 @@ fn best_position(sections: [Section], point: Point, dial: Size, skips: Skips) ->
 
     step = step.ceil_div(2)
     for position in [best - step, best + step] {
-      if not reach.has(position) { continue }
+      if not extent.has(position) { continue }
       score = gain_along(sections, position).score()
       moved[dial] = position
       if score > best_score and not skips.has(moved) { (best, best_score) = (position, score) }

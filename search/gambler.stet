@@ -9,15 +9,20 @@ import ./guesses
 import ./knowledge { Knowledge, Trial }
 import ./skips { Skips }
 
-// Each trial earns 1, so with no wins, one trial in this many can be a gamble.
-const stake = 8
+// What a turn to gamble costs. Each trial earns 1, so with no wins, one trial in this many can be a
+// gamble.
+const price = 8
+
+// A turn is paid for before its own trial has earned anything. This makes up for that, so that the
+// first turn to gamble is the eighth, and not the ninth.
+const first_credit = 1
 
 // A win pays for itself and for two losses, since about half of the gambles that close in on a
 // dial's limit are lost.
-const payout = 3 * stake
+const payout = 3 * price
 
 // A long run of wins can't pay for a long run of losses.
-const most_credit = 10 * stake
+const most_credit = 10 * price
 
 type Credit = Int where 0 <= it <= most_credit
 
@@ -28,7 +33,7 @@ pub type Gambler {
   pub readonly bets: List<Trial>,
 }
 
-pub fn Gambler.new() -> Gambler { Gambler { credit: 1, bets: [] } }
+pub fn Gambler.new() -> Gambler { Gambler { credit: first_credit, bets: [] } }
 
 // Returns an unknown point, or none if there isn't one.
 pub fn Gambler.next_point(self, unknown: [Region]) -> Point? {
@@ -132,13 +137,15 @@ pub fn Gambler.end_turn(edit self, trial: Trial, before: Knowledge) -> Bool {
 
   bets = replace(edit @bets, [])
   @credit = min(@credit + 1 + if bets.has(trial) { payout } else { 0 }, most_credit)
-  if not bets.is_empty() or @credit < stake { return false }
+  if not bets.is_empty() or @credit < price { return false }
 
-  // The stake is spent even if no gamble comes of it, so that an import seldom does any more work.
-  @credit -= stake
+  // The price is paid even if no gamble comes of it. So when many earlier results are recorded,
+  // few of them get as far as the slow work below.
+  @credit -= price
 
-  // A caller's own trial mustn't stand in for the ordinary proposal between two gambles. With more
-  // points unknown there's no bound to keep, and asking would make resuming several times as slow.
+  // A gamble has to follow an ordinary proposal, and not just a trial of the caller's own. With
+  // more points unknown there's no bound to keep, and telling the two apart would make resuming
+  // several times as slow.
   proof knowledge.unknown_adds_up(before)
   before.unknown_count() > choice.few_points or choice.next_point(before.unknown) == trial.point
 }

@@ -126,6 +126,8 @@ pub fn Skips.point_left_in(self, region: Region) -> Point? {
   none
 }
 
+// This is Fibonacci hashing. The multiplier is 2^64 divided by the golden ratio, whose multiples
+// have evenly spread top bits. So a run of neighboring points is shared evenly among the buckets.
 fn bucket_of(point: Point) -> Size {
   var hash: u64 = 0
   for position in point { hash = (hash +% u64(position)) *% 0x9e37_79b9_7f4a_7c15 }

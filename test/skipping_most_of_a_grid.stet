@@ -4,13 +4,13 @@ import random
 import ../tests/searches { all_settings, mapper_of }
 
 // Follows README.md's skipping loop, until it ends or the time is up. The first dial passes up to
-// `edge`, and the rig can drive it up to `reach`.
-fn after_skipping_loop(sizes: [Int], edge: Int, reach: Int, limit: Duration) -> Mapper<Int> {
+// `edge`, and the rig can drive it up to `rig_top`.
+fn after_skipping_loop(sizes: [Int], edge: Int, rig_top: Int, limit: Duration) -> Mapper<Int> {
   var mapper = mapper_of(sizes)
   start = Clock.monotonic()
   while Clock.monotonic() - start < limit {
     setting = (mapper.next_trial() catch _ { break }) else break
-    if setting[0] > reach {
+    if setting[0] > rig_top {
       mapper.skip(setting)
     } else {
       mapper.record(setting, if setting[0] <= edge { :passed } else { :failed })

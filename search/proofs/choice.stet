@@ -11,19 +11,20 @@ spec fn are_summable(sections: [Section]) -> Bool {
     and sections.sum(section => most_added(section)) <= Int.max_value()
 }
 
-// Whether a count over the first few dials, skipping one, leaves room for that one's whole span.
-spec fn fits_so_far(count: Int, region: Region, skipped: Int, done: Int) -> Bool {
-  0 <= skipped < region.spans.size
+// Whether a count over the first few dials, all but the one that the point slides along, leaves
+// room for that one's whole span.
+spec fn fits_so_far(count: Int, region: Region, along: Int, done: Int) -> Bool {
+  0 <= along < region.spans.size
     and 0 <= done <= region.spans.size
     and count >= 0
-    and (if skipped < done { count * widths(region)[skipped] } else { count })
+    and (if along < done { count * widths(region)[along] } else { count })
       <= product(widths(region)[..done])
 }
 
-proof fn next_factor_fits(count: Int, factor: Int, region: Region, skipped: Int, dial: Int) {
-  require fits_so_far(count, region, skipped, dial), dial < region.spans.size
+proof fn next_factor_fits(count: Int, factor: Int, region: Region, along: Int, dial: Int) {
+  require fits_so_far(count, region, along, dial), dial < region.spans.size
   require 0 <= factor <= widths(region)[dial]
-  claim fits_so_far(if dial == skipped { count } else { count * factor }, region, skipped, dial + 1)
+  claim fits_so_far(if dial == along { count } else { count * factor }, region, along, dial + 1)
   claim 0 <= count * factor <= volume(region)
 
   grid.count_still_fits(region, dial, count, factor)
