@@ -4,11 +4,15 @@
 // best of those along one dial at a time, for as long as its score improves. That can get stuck far
 // from the best point, so when few points are unknown, it also makes sure that no other is more
 // than twice as good.
+//
+// A stand-in for a skipped proposal is picked in the same way, among the points that aren't
+// skipped. Where a region's center is skipped, it starts from another point of that region.
 part proofs/choice
 
 import ./grid { Point, Position, Region, Span, times_covered, total_volume, volume, widths }
 import ./products { product }
 import ./skips { Skips }
+import ./unskipped { point_left_in }
 
 // These three only trade the time that a choice takes against how good it is.
 const largest_to_try = 16
@@ -54,8 +58,8 @@ pub fn stand_in(unknown: [Region], skips: Skips) -> Point? {
   }
 
   // Regions that are wholly skipped would crowd the others out of the few that are tried.
-  usable = unknown.filter(region => skips.point_left_in(region) is not none)
-  starts = promising(usable).filter_map(at => skips.point_left_in(usable[at]))
+  usable = unknown.filter(region => point_left_in(region, skips) is not none)
+  starts = promising(usable).filter_map(at => point_left_in(usable[at], skips))
   best_from(starts, unknown, skips)
 }
 

@@ -1,11 +1,8 @@
 // The points that the caller can't run.
-import ./grid { Point, Region, lies_in, times_covered, volume }
+import ./grid { Point }
 
 // Adding or removing one of a million points only moves about a hundred others.
 const bucket_bits = 12
-
-// This only trades the time to find a point that's left against how central it is.
-const parts_before_corners = 64
 
 // Each point's hash picks its bucket. Unlike a Set, this has only one form for the same points, so
 // nothing can depend on when each one was skipped.
@@ -70,60 +67,6 @@ pub fn Skips.in_order(self) -> List<Point> {
 
   all.sort()
   all
-}
-
-// A point of the region that isn't skipped. It's the center if that will do, and otherwise the
-// center of a half, or else of a quarter, and so on, so that it stays near the middle.
-pub fn Skips.point_left_in(self, region: Region) -> Point? {
-  claim if result is some(point) { lies_in(point, region) and not @points().has(point) }
-  claim if result is none {
-    every point: Point {
-      if lies_in(point, region) { @points().has(point) }
-    }
-  }
-
-  var parts: List<Region> = [region]
-  while not parts.is_empty() {
-    decreases parts.sum(part => 2 * volume(part) - 1)
-    invariant every point: Point { times_covered(parts, point) <= Int(lies_in(point, region)) }
-    invariant every point: Point {
-      if lies_in(point, region) and times_covered(parts, point) == 0 { @points().has(point) }
-    }
-
-    var halves = List<Region>()
-    for at, part in parts {
-      invariant halves.sum(half => 2 * volume(half) - 1)
-        <= parts[..at].sum(done => 2 * volume(done) - 1) - at
-      invariant every point: Point {
-        times_covered(halves, point) <= times_covered(parts[..at], point)
-      }
-
-      invariant every point: Point {
-        @points().has(point) or times_covered(halves, point) == times_covered(parts[..at], point)
-      }
-
-      center = part.center()
-      if not @has(center) { return center }
-
-      if part.spans.find_max_by(span => span.size()) is some(widest)
-          and part.spans[widest].size() > 1 {
-        // Skipping each proposal in turn leaves the region's rim until last, and only the smallest
-        // parts have their centers there.
-        if parts.size > parts_before_corners {
-          if not @has(part.lowest()) { return part.lowest() }
-          if not @has(part.highest()) { return part.highest() }
-        }
-
-        (lower, upper) = part.halves(widest)
-        halves.push(lower)
-        halves.push(upper)
-      }
-    }
-
-    parts = halves
-  }
-
-  none
 }
 
 // This is Fibonacci hashing. The multiplier is 2^64 divided by the golden ratio, whose multiples
