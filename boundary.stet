@@ -5,7 +5,7 @@
 
 pub module
 
-part proofs/replay
+part terms, proofs/proposals, proofs/replay
 
 // A panic or a hang would lose a search whose trials were expensive.
 //
@@ -500,178 +500,4 @@ fn Mapper.trial_numbered(self, number: Int) -> Trial<Level> {
 
   trial = @ledger.trial_numbered(number)
   Trial { number, setting: @panel.setting_at(trial.point), verdict: trial.verdict }
-}
-
-// Whether this is a setting of the dials, and no trial so far settles it.
-spec fn Mapper.is_unknown(self, setting: [Level]) -> Bool {
-  @panel.has_setting(setting) and not is_settled(@known.trials, @panel.locate(setting))
-}
-
-spec fn Mapper.is_skipped(self, setting: [Level]) -> Bool {
-  @panel.has_setting(setting) and @skips.points().has(@panel.locate(setting))
-}
-
-// With 500 or fewer settings unknown, none is sure to settle more than twice as many as this one.
-internal spec fn Mapper.meets_bound(self, setting: [Level]) -> Bool {
-  @known.open_points().size > 500 or every other: List<Level> {
-    if @is_rival(other, setting) { @sure_to_settle(other) <= 2 * @sure_to_settle(setting) }
-  }
-}
-
-// A proposal is compared with every unknown setting, but a stand-in with none that's skipped.
-spec fn Mapper.is_rival(self, other: [Level], proposal: [Level]) -> Bool {
-  @is_unknown(other) and not (@is_stand_in(proposal) and @is_skipped(other))
-}
-
-// A stand-in is only a gamble if the usual proposal is.
-internal spec fn Mapper.is_gamble(self, proposal: [Level]) -> Bool {
-  @first_choice() is some(usual)
-    and @gambler.has_bet_on(usual)
-    and @gambler.has_bet_near(@panel.locate(proposal))
-}
-
-spec fn Mapper.is_stand_in(self, proposal: [Level]) -> Bool {
-  @first_choice() is some(point) and point != @panel.locate(proposal)
-}
-
-spec fn Mapper.may_gamble(self) -> Bool { not @gambler.bets.is_empty() }
-
-// How many unknown settings a trial would settle, with whichever verdict settles fewer.
-spec fn Mapper.sure_to_settle(self, setting: [Level]) -> Int {
-  tried = @panel.locate(setting)
-  min(
-    @known.open_points().count(point => knowledge.carries_over(:passed, tried, point)),
-    @known.open_points().count(point => knowledge.carries_over(:failed, tried, point)),
-  )
-}
-
-// The same, with whichever verdict settles more.
-spec fn Mapper.could_settle(self, setting: [Level]) -> Int {
-  tried = @panel.locate(setting)
-  max(
-    @known.open_points().count(point => knowledge.carries_over(:passed, tried, point)),
-    @known.open_points().count(point => knowledge.carries_over(:failed, tried, point)),
-  )
-}
-
-// Whether the trial with this number really had this setting and verdict, and has this status.
-spec fn Mapper.is_recorded(self, trial: Trial<Level>, status: ledger.Status) -> Bool {
-  @ledger.is_marked(trial.number, status)
-    and @panel.has_setting(trial.setting)
-    and @ledger.entries[trial.number - 1].trial.point == @panel.locate(trial.setting)
-    and @ledger.entries[trial.number - 1].trial.verdict == trial.verdict
-}
-
-// Whether these are all the trials that have this status, once each and in order.
-spec fn Mapper.is_list_of(self, trials: [Trial<Level>], status: ledger.Status) -> Bool {
-  (every trial in trials { @is_recorded(trial, status) })
-    and (every at in 1..trials.size { trials[at - 1].number < trials[at].number })
-    and every number: Int {
-      if @ledger.is_marked(number, status) {
-        any trial in trials { trial.number == number }
-      }
-    }
-}
-
-// Whether this is a highest passing or lowest failing setting with too little backing, and its
-// verdict and figures are true.
-spec fn Mapper.is_due(self, check: Check<Level>, runs: Int) -> Bool {
-  point = @panel.locate(check.setting)
-  @panel.has_setting(check.setting)
-    and (any trial in @known.edge { trial.point == point and trial.verdict == check.verdict })
-    and check.backing == times_settled(@known.trials, point)
-    and check.backing < runs
-    and check.stake == backing.points_lost_without(point, @known)
-}
-
-// Whether the setting's verdict, if it has one, follows from at least this many standing trials.
-spec fn Mapper.is_confirmed(self, setting: [Level], runs: Int) -> Bool {
-  not @panel.has_setting(setting)
-    or @is_unknown(setting)
-    or times_settled(@known.trials, @panel.locate(setting)) >= runs
-}
-
-// Whether these are the highest settings that passed, or the lowest that failed. Each had a trial
-// with this verdict, none is at or below another, and every trial with this verdict follows from
-// one.
-spec fn Mapper.is_edge(self, settings: [List<Level>], verdict: Verdict) -> Bool {
-  (every setting in settings { @panel.has_setting(setting) })
-    and knowledge.is_edge(settings.map(setting => @panel.locate(setting)), verdict, @known.trials)
-}
-
-// Whether both corners are settings of the dials, and they're the right way around.
-spec fn Mapper.is_on_dials(self, region: Region<Level>) -> Bool {
-  @panel.has_setting(region.lowest)
-    and @panel.has_setting(region.highest)
-    and is_no_higher(@panel.locate(region.lowest), @panel.locate(region.highest))
-}
-
-// Every setting of the dials, once each, as the positions of its levels.
-spec fn Mapper.all_points(self) -> [[Int]] { points_in(@known.whole.spans) }
-
-spec fn Mapper.has_true_size(self, region: Region<Level>) -> Bool {
-  region.size == @all_points().count(point => {
-    is_between(@panel.locate(region.lowest), point, @panel.locate(region.highest))
-  })
-}
-
-spec fn Mapper.is_inside(self, setting: [Level], region: Region<Level>) -> Bool {
-  is_no_higher(@panel.locate(region.lowest), @panel.locate(setting))
-    and is_no_higher(@panel.locate(setting), @panel.locate(region.highest))
-}
-
-// The search compares points by their regions. This says the same of settings, counted one by one.
-proof fn half_as_good_in_settings<Level: Key + Copy + Owned>(
-  mapper: Mapper<Level>,
-  proposal: List<Level>,
-  left_out: [grid.Point],
-) {
-  require mapper.panel.has_setting(proposal)
-  claim every other: List<Level> {
-    if mapper.is_unknown(other)
-        and not left_out.has(mapper.panel.locate(other))
-        and choice.is_half_as_good(mapper.panel.locate(proposal), mapper.known.unknown, left_out) {
-      mapper.sure_to_settle(other) <= 2 * mapper.sure_to_settle(proposal)
-    }
-  } by {
-    // This is where the two ways of counting meet.
-    sure_gains_agree(mapper, other)
-    point: grid.Point = mapper.panel.locate(other)
-    prove grid.lies_in(point, mapper.known.whole)
-  }
-
-  claim every other: List<Level> {
-    if mapper.is_unknown(other)
-        and not left_out.has(mapper.panel.locate(other))
-        and choice.could_be_half_as_good(
-          mapper.panel.locate(proposal),
-          mapper.known.unknown,
-          left_out,
-        ) {
-      mapper.sure_to_settle(other) <= 2 * mapper.could_settle(proposal)
-    }
-  } by {
-    best_gains_agree(mapper, proposal)
-    sure_gains_agree(mapper, other)
-    point: grid.Point = mapper.panel.locate(other)
-    prove grid.lies_in(point, mapper.known.whole)
-  }
-}
-
-proof fn sure_gains_agree<Level: Key + Copy + Owned>(mapper: Mapper<Level>, setting: List<Level>) {
-  require mapper.panel.has_setting(setting)
-  claim mapper.sure_to_settle(setting)
-    == choice.least_reach(mapper.known.unknown, mapper.panel.locate(setting))
-
-  knowledge.reach_adds_up(mapper.known, :below, mapper.panel.locate(setting))
-  knowledge.reach_adds_up(mapper.known, :above, mapper.panel.locate(setting))
-}
-
-proof fn best_gains_agree<Level: Key + Copy + Owned>(mapper: Mapper<Level>, setting: List<Level>) {
-  require mapper.panel.has_setting(setting)
-  claim mapper.could_settle(setting)
-    == choice.most_reach(mapper.known.unknown, mapper.panel.locate(setting))
-
-  knowledge.reach_adds_up(mapper.known, :below, mapper.panel.locate(setting))
-  knowledge.reach_adds_up(mapper.known, :above, mapper.panel.locate(setting))
 }
