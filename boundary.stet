@@ -19,12 +19,12 @@ must terminate
 import ./dials { Panel }
 import ./ledger { Ledger }
 import ./report
+import ./search { Search }
 import ./search/backing { backing_at, checks_due, times_settled }
 import ./search/choice
 import ./search/counting { is_between, points_in }
-import ./search/gambler { Gambler }
 import ./search/grid { is_no_higher }
-import ./search/knowledge { Knowledge, follows, is_settled }
+import ./search/knowledge { follows, is_settled }
 import ./search/skips { Skips }
 
 pub type Dial<Level: Key + Copy + Owned> = dials.Dial<Level>
@@ -65,16 +65,15 @@ pub type Mapper<Level: Key + Copy + Owned> {
   ledger: Ledger,
   skips: Skips,
 
-  // These two have only seen the standing trials, and know nothing of the skips.
-  known: Knowledge,
-  gambler: Gambler,
+  // This has only seen the standing trials.
+  search: Search,
 }
-  claim @panel.spans_exactly(@known.whole)
+  claim @panel.spans_exactly(@search.known.whole)
   claim every entry in @ledger.entries { @panel.has_point(entry.trial.point) }
   claim every point in @skips.points() { @panel.has_point(point) }
 
   // A withdrawn trial settles nothing and conflicts with nothing.
-  claim @known.trials == ledger.standing_in(@ledger.entries)
+  claim @search.known.trials == ledger.standing_in(@ledger.entries)
 
   // Nor does it leave a trace in the proposals.
   claim every pub method {
@@ -92,13 +91,7 @@ pub fn Mapper.new(declared: [Dial<Level>]) -> Mapper<Level> fails DialError {
   }
 
   panel = Panel.new(declared)
-  Mapper {
-    panel,
-    ledger: Ledger.new(),
-    skips: Skips.new(),
-    known: Knowledge.new(panel.whole()),
-    gambler: Gambler.new(),
-  }
+  Mapper { panel, ledger: Ledger.new(), skips: Skips.new(), search: Search.new(panel.whole()) }
 }
 
 // Proposes a setting to try, or returns none if they're all settled. It proposes the same one until
@@ -116,13 +109,13 @@ pub fn Mapper.next_trial(self) -> List<Level>? fails OnlySkippedLeft {
 
   // It only fails when some settings are unknown, and every one of them is skipped.
   claim if fails OnlySkippedLeft { count } {
-    count == @known.open_points().size > 0 and every setting: List<Level> {
+    count == @search.known.open_points().size > 0 and every setting: List<Level> {
       if @is_unknown(setting) { @is_skipped(setting) }
     }
   }
 
   // Skipping other settings doesn't change the proposal.
-  claim if @first_choice() is some(point) and not @skips.points().has(point) {
+  claim if @search.first_choice() is some(point) and not @skips.points().has(point) {
     succeeds and result == @panel.setting_at(point)
   }
 
@@ -133,26 +126,26 @@ pub fn Mapper.next_trial(self) -> List<Level>? fails OnlySkippedLeft {
   }
 
   // Even a gamble meets that bound with one of its verdicts.
-  claim if succeeds and result is some(setting) and @known.open_points().size <= 500 {
+  claim if succeeds and result is some(setting) and @search.known.open_points().size <= 500 {
     every other: List<Level> {
       if @is_rival(other, setting) { @sure_to_settle(other) <= 2 * @could_settle(setting) }
     }
   }
 
-  proof knowledge.unknown_adds_up(@known)
-  var point = try @first_choice()
+  proof knowledge.unknown_adds_up(@search.known)
+  var point = try @search.first_choice()
   if @skips.has(point) {
     // This step only makes the proof quicker.
     prove every setting: List<Level> {
       if @is_unknown(setting) {
-        grid.times_covered(@known.unknown, @panel.locate(setting)) > 0
+        grid.times_covered(@search.known.unknown, @panel.locate(setting)) > 0
       }
     } by {
       located: grid.Point = @panel.locate(setting)
-      prove grid.lies_in(located, @known.whole)
+      prove grid.lies_in(located, @search.known.whole)
     }
 
-    point = @gambler.stand_in(point, @known.unknown, @skips)
+    point = @search.gambler.stand_in(point, @search.known.unknown, @skips)
       else fail OnlySkippedLeft { count: @unknown_count() }
   }
 
@@ -165,18 +158,12 @@ pub fn Mapper.next_trial(self) -> List<Level>? fails OnlySkippedLeft {
   proposal
 }
 
-// What would be proposed if nothing were skipped.
-fn Mapper.first_choice(self) -> grid.Point? {
-  proof knowledge.unknown_adds_up(@known)
-  @gambler.next_point(@known.unknown)
-}
-
 // Records the verdict of any setting, whether or not it was proposed. A call that fails changes
 // nothing.
 pub fn Mapper.record(edit self, setting: [Level], verdict: Verdict)
     fails SettingError | Conflict<Level> {
   spec point_asked = (old @panel).locate(setting)
-  spec before = old @known.trials
+  spec before = old @search.known.trials
 
   // A verdict is rejected exactly when it contradicts a standing trial, and the earliest such
   // trial is named.
@@ -198,10 +185,10 @@ pub fn Mapper.record(edit self, setting: [Level], verdict: Verdict)
 
   // An accepted trial is added to the others, and a rejected one changes nothing.
   claim if succeeds {
-    @known.trials.size == before.size + 1
-      and before.is_prefix_of(@known.trials)
-      and @known.trials[before.size].point == point_asked
-      and @known.trials[before.size].verdict == verdict
+    @search.known.trials.size == before.size + 1
+      and before.is_prefix_of(@search.known.trials)
+      and @search.known.trials[before.size].point == point_asked
+      and @search.known.trials[before.size].verdict == verdict
   } else {
     identical(self, old self)
   }
@@ -210,37 +197,28 @@ pub fn Mapper.record(edit self, setting: [Level], verdict: Verdict)
   claim if succeeds {
     @ledger.entries
       == old @ledger.entries
-        + [ledger.Entry { trial: @known.trials[before.size], status: :standing }]
+        + [ledger.Entry { trial: @search.known.trials[before.size], status: :standing }]
   }
 
   claim identical(@panel, old @panel) and identical(@skips, old @skips)
 
   // All that a proposal is made from stays as it was, unless something new is settled.
   claim if not (old self).is_unknown(setting) {
-    identical(@gambler, old @gambler) and identical(@known.unknown, old @known.unknown)
+    identical(@search.gambler, old @search.gambler)
+      and identical(@search.known.unknown, old @search.known.unknown)
   }
 
   // A turn to gamble ends when something is settled, and the next turn isn't one.
   claim if (old self).may_gamble() and (old self).is_unknown(setting) { not @may_gamble() }
 
   trial = knowledge.Trial { point: @panel.point_of(setting), verdict }
-  learn(trial, edit @known, edit @gambler) catch contradiction {
+  @search.learn(trial) catch contradiction {
     number = @ledger.number_of_standing(contradiction.earlier)
     proof ledger.standing_splits_at(@ledger.entries, number - 1)
     fail Conflict { earlier: @trial_numbered(number) }
   }
 
   @ledger.add(trial)
-}
-
-fn learn(trial: knowledge.Trial, edit known: Knowledge, edit gambler: Gambler)
-    fails knowledge.Contradiction {
-  proved require grid.lies_in(trial.point, known.whole)
-
-  // A trial that settles something new can't be rejected, and no other may change the proposal.
-  can_bet = known.verdict_at(trial.point) is none and gambler.end_turn(trial, known)
-  known.record(trial)
-  if can_bet { gambler.place_bets(known) }
 }
 
 // Takes back the trials with these numbers. The map and the proposals are then those of a new
@@ -258,26 +236,7 @@ pub fn Mapper.withdraw(edit self, numbers: [Int]) fails WithdrawalError {
 
   // The unknown regions and the gambler's credit depend on the order of all the trials, so there's
   // no undoing just one.
-  learn_again(@ledger.standing(), edit @known, edit @gambler)
-}
-
-// Starts again, from some of the trials that were known before.
-fn learn_again(trials: [knowledge.Trial], edit known: Knowledge, edit gambler: Gambler) {
-  proved require every trial in trials { known.trials.has(trial) }
-  claim known.trials == trials and known.whole == old known.whole
-  claim is_replay(known, gambler)
-
-  (known, gambler) = (Knowledge.new(copy known.whole), Gambler.new())
-  for at, trial in trials {
-    invariant known.trials == trials[..at] and known.whole == old known.whole
-
-    // This is why a withdrawn trial leaves no trace.
-    invariant is_replay(known, gambler)
-
-    // These trials agreed with each other before, so none of them is rejected now.
-    prove every earlier in known.trials { not knowledge.contradicts(earlier, trial) }
-    learn(trial, edit known, edit gambler) catch _ { never }
-  }
+  @search.learn_again(@ledger.standing())
 }
 
 // Keeps a setting from being proposed until it's unskipped. This isn't a trial, and settles
@@ -332,31 +291,31 @@ pub fn Mapper.verdict_of(self, setting: [Level]) -> Verdict? fails SettingError 
   claim succeeds == @panel.has_setting(setting)
   claim if succeeds { (result is none) == @is_unknown(setting) }
   claim if succeeds {
-    every trial in @known.trials {
+    every trial in @search.known.trials {
       if follows(trial, @panel.locate(setting)) { result == trial.verdict }
     }
   }
 
-  @known.verdict_at(@panel.point_of(setting))
+  @search.known.verdict_at(@panel.point_of(setting))
 }
 
 // How many standing trials the setting's verdict follows from. That's 0 if it's still unknown.
 pub fn Mapper.backing_of(self, setting: [Level]) -> Int fails SettingError {
   claim succeeds == @panel.has_setting(setting)
   claim if succeeds {
-    result == times_settled(@known.trials, @panel.locate(setting))
+    result == times_settled(@search.known.trials, @panel.locate(setting))
   }
 
   claim if succeeds { (result == 0) == @is_unknown(setting) }
 
-  backing_at(@panel.point_of(setting), @known.trials)
+  backing_at(@panel.point_of(setting), @search.known.trials)
 }
 
 // How many settings are still unknown.
 pub fn Mapper.unknown_count(self) -> Int {
-  claim result == @all_points().count(point => not is_settled(@known.trials, point))
+  claim result == @all_points().count(point => not is_settled(@search.known.trials, point))
 
-  @known.unknown_count()
+  @search.known.unknown_count()
 }
 
 // The map so far. It can be asked for at any point in the search.
@@ -384,7 +343,7 @@ pub fn Mapper.report(self) -> Report<Level> {
 fn Mapper.edge(self, verdict: Verdict) -> List<List<Level>> {
   claim @is_edge(result, verdict)
 
-  @settings_at(@known.edge_points(verdict))
+  @settings_at(@search.known.edge_points(verdict))
 }
 
 fn Mapper.settings_at(self, points: [grid.Point]) -> List<List<Level>> {
@@ -401,12 +360,12 @@ fn Mapper.unknown_regions(self) -> List<Region<Level>> {
   claim every setting: List<Level> {
     if @panel.has_setting(setting) {
       result.count(region => @is_inside(setting, region))
-        == grid.times_covered(@known.unknown, @panel.locate(setting))
+        == grid.times_covered(@search.known.unknown, @panel.locate(setting))
     }
   }
 
-  proof knowledge.unknown_adds_up(@known)
-  ordered = @known.unknown_in_order()
+  proof knowledge.unknown_adds_up(@search.known)
+  ordered = @search.known.unknown_in_order()
   var listed = List<Region<Level>>()
   for at, region in ordered {
     invariant every setting: List<Level> {
@@ -427,7 +386,7 @@ fn Mapper.in_levels(self, region: grid.Region) -> Region<Level> {
     @is_inside(setting, result) == grid.lies_in(@panel.locate(setting), region)
   }
 
-  proof counting.volume_is_count(@known.whole, region)
+  proof counting.volume_is_count(@search.known.whole, region)
   Region {
     lowest: @panel.setting_at(region.lowest()),
     highest: @panel.setting_at(region.highest()),
@@ -442,15 +401,15 @@ pub fn Mapper.checks(self, runs: Int) -> Checks<Level> {
   claim every check in result.due { @is_due(check, runs) }
 
   // Each setting on the edge has enough backing, or is listed.
-  claim every trial in @known.edge {
-    times_settled(@known.trials, trial.point) >= runs
+  claim every trial in @search.known.edge {
+    times_settled(@search.known.trials, trial.point) >= runs
       or any check in result.due { @panel.locate(check.setting) == trial.point }
   }
 
   // Nothing is called confirmed while any verdict has too little behind it.
   claim result.due.is_empty() == every setting: List<Level> { @is_confirmed(setting, runs) }
 
-  found = checks_due(@known, runs)
+  found = checks_due(@search.known, runs)
   due = found.map(check => Check {
     setting: @panel.setting_at(check.trial.point),
     verdict: check.trial.verdict,
@@ -466,7 +425,7 @@ pub fn Mapper.checks(self, runs: Int) -> Checks<Level> {
     every setting: List<Level> { @is_confirmed(setting, runs) }
   } by {
     prove every setting: List<Level> { @is_confirmed(setting, runs) } by {
-      backing.edge_has_least_backing(@known, @panel.locate(setting), runs)
+      backing.edge_has_least_backing(@search.known, @panel.locate(setting), runs)
     }
   }
 

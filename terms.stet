@@ -3,7 +3,7 @@ part of boundary
 
 // Whether this is a setting of the dials, and no trial so far settles it.
 spec fn Mapper.is_unknown(self, setting: [Level]) -> Bool {
-  @panel.has_setting(setting) and not is_settled(@known.trials, @panel.locate(setting))
+  @panel.has_setting(setting) and not is_settled(@search.known.trials, @panel.locate(setting))
 }
 
 spec fn Mapper.is_skipped(self, setting: [Level]) -> Bool {
@@ -12,7 +12,7 @@ spec fn Mapper.is_skipped(self, setting: [Level]) -> Bool {
 
 // With 500 or fewer settings unknown, none is sure to settle more than twice as many as this one.
 internal spec fn Mapper.meets_bound(self, setting: [Level]) -> Bool {
-  @known.open_points().size > 500 or every other: List<Level> {
+  @search.known.open_points().size > 500 or every other: List<Level> {
     if @is_rival(other, setting) { @sure_to_settle(other) <= 2 * @sure_to_settle(setting) }
   }
 }
@@ -24,23 +24,23 @@ spec fn Mapper.is_rival(self, other: [Level], proposal: [Level]) -> Bool {
 
 // A stand-in is only a gamble if the usual proposal is.
 internal spec fn Mapper.is_gamble(self, proposal: [Level]) -> Bool {
-  @first_choice() is some(usual)
-    and @gambler.has_bet_on(usual)
-    and @gambler.has_bet_near(@panel.locate(proposal))
+  @search.first_choice() is some(usual)
+    and @search.gambler.has_bet_on(usual)
+    and @search.gambler.has_bet_near(@panel.locate(proposal))
 }
 
 spec fn Mapper.is_stand_in(self, proposal: [Level]) -> Bool {
-  @first_choice() is some(point) and point != @panel.locate(proposal)
+  @search.first_choice() is some(point) and point != @panel.locate(proposal)
 }
 
-spec fn Mapper.may_gamble(self) -> Bool { not @gambler.bets.is_empty() }
+spec fn Mapper.may_gamble(self) -> Bool { not @search.gambler.bets.is_empty() }
 
 // How many unknown settings a trial would settle, with whichever verdict settles fewer.
 spec fn Mapper.sure_to_settle(self, setting: [Level]) -> Int {
   tried = @panel.locate(setting)
   min(
-    @known.open_points().count(point => knowledge.carries_over(:passed, tried, point)),
-    @known.open_points().count(point => knowledge.carries_over(:failed, tried, point)),
+    @search.known.open_points().count(point => knowledge.carries_over(:passed, tried, point)),
+    @search.known.open_points().count(point => knowledge.carries_over(:failed, tried, point)),
   )
 }
 
@@ -48,8 +48,8 @@ spec fn Mapper.sure_to_settle(self, setting: [Level]) -> Int {
 spec fn Mapper.could_settle(self, setting: [Level]) -> Int {
   tried = @panel.locate(setting)
   max(
-    @known.open_points().count(point => knowledge.carries_over(:passed, tried, point)),
-    @known.open_points().count(point => knowledge.carries_over(:failed, tried, point)),
+    @search.known.open_points().count(point => knowledge.carries_over(:passed, tried, point)),
+    @search.known.open_points().count(point => knowledge.carries_over(:failed, tried, point)),
   )
 }
 
@@ -77,17 +77,19 @@ spec fn Mapper.is_list_of(self, trials: [Trial<Level>], status: ledger.Status) -
 spec fn Mapper.is_due(self, check: Check<Level>, runs: Int) -> Bool {
   point = @panel.locate(check.setting)
   @panel.has_setting(check.setting)
-    and (any trial in @known.edge { trial.point == point and trial.verdict == check.verdict })
-    and check.backing == times_settled(@known.trials, point)
+    and (any trial in @search.known.edge {
+      trial.point == point and trial.verdict == check.verdict
+    })
+    and check.backing == times_settled(@search.known.trials, point)
     and check.backing < runs
-    and check.stake == backing.points_lost_without(point, @known)
+    and check.stake == backing.points_lost_without(point, @search.known)
 }
 
 // Whether the setting's verdict, if it has one, follows from at least this many standing trials.
 spec fn Mapper.is_confirmed(self, setting: [Level], runs: Int) -> Bool {
   not @panel.has_setting(setting)
     or @is_unknown(setting)
-    or times_settled(@known.trials, @panel.locate(setting)) >= runs
+    or times_settled(@search.known.trials, @panel.locate(setting)) >= runs
 }
 
 // Whether these are the highest settings that passed, or the lowest that failed. Each had a trial
@@ -95,7 +97,11 @@ spec fn Mapper.is_confirmed(self, setting: [Level], runs: Int) -> Bool {
 // one.
 spec fn Mapper.is_edge(self, settings: [List<Level>], verdict: Verdict) -> Bool {
   (every setting in settings { @panel.has_setting(setting) })
-    and knowledge.is_edge(settings.map(setting => @panel.locate(setting)), verdict, @known.trials)
+    and knowledge.is_edge(
+      settings.map(setting => @panel.locate(setting)),
+      verdict,
+      @search.known.trials,
+    )
 }
 
 // Whether both corners are settings of the dials, and they're the right way around.
@@ -106,7 +112,7 @@ spec fn Mapper.is_on_dials(self, region: Region<Level>) -> Bool {
 }
 
 // Every setting of the dials, once each, as the positions of its levels.
-spec fn Mapper.all_points(self) -> [[Int]] { points_in(@known.whole.spans) }
+spec fn Mapper.all_points(self) -> [[Int]] { points_in(@search.known.whole.spans) }
 
 spec fn Mapper.has_true_size(self, region: Region<Level>) -> Bool {
   region.size == @all_points().count(point => {
