@@ -132,30 +132,15 @@ pub fn Mapper.next_trial(self) -> List<Level>? fails OnlySkippedLeft {
     }
   }
 
-  proof knowledge.unknown_adds_up(@search.known)
+  proof regions_agree_with_settings(self)
+
   var point = try @search.first_choice()
   if @skips.has(point) {
-    // This step only makes the proof quicker.
-    prove every setting: List<Level> {
-      if @is_unknown(setting) {
-        grid.times_covered(@search.known.unknown, @panel.locate(setting)) > 0
-      }
-    } by {
-      located: grid.Point = @panel.locate(setting)
-      prove grid.lies_in(located, @search.known.whole)
-    }
-
     point = @search.gambler.stand_in(point, @search.known.unknown, @skips)
       else fail OnlySkippedLeft { count: @unknown_count() }
   }
 
-  proposal = @panel.setting_at(point)
-  proof half_as_good_in_settings(
-    self,
-    proposal,
-    if @is_stand_in(proposal) { @skips.points() } else { [] },
-  )
-  proposal
+  @panel.setting_at(point)
 }
 
 // Records the verdict of any setting, whether or not it was proposed. A call that fails changes

@@ -1,62 +1,35 @@
 // Why `next_trial` keeps its claims. None of this is ever run.
 part of boundary
 
-// The search compares points by their regions. This says the same of settings, counted one by one.
-proof fn half_as_good_in_settings<Level: Key + Copy + Owned>(
-  mapper: Mapper<Level>,
-  proposal: List<Level>,
-  left_out: [grid.Point],
-) {
-  require mapper.panel.has_setting(proposal)
-  claim every other: List<Level> {
-    if mapper.is_unknown(other)
-        and not left_out.has(mapper.panel.locate(other))
-        and choice.is_half_as_good(
-          mapper.panel.locate(proposal),
-          mapper.search.known.unknown,
-          left_out,
-        ) {
-      mapper.sure_to_settle(other) <= 2 * mapper.sure_to_settle(proposal)
+// The search compares points by their regions, and the claims count settings one by one. The two
+// agree on what's unknown, and on how much a trial would settle.
+proof fn regions_agree_with_settings<Level: Key + Copy + Owned>(mapper: Mapper<Level>) {
+  spec unknown = mapper.search.known.unknown
+  claim grid.total_volume(unknown) == mapper.search.known.open_points().size <= Int.max_value()
+  claim every setting: List<Level> {
+    if mapper.is_unknown(setting) {
+      point: grid.Point = mapper.panel.locate(setting)
+      grid.times_covered(unknown, point) > 0
+        and mapper.sure_to_settle(setting) == choice.least_reach(unknown, point)
+        and mapper.could_settle(setting) == choice.most_reach(unknown, point)
     }
   } by {
-    // This is where the two ways of counting meet.
-    sure_gains_agree(mapper, other)
-    point: grid.Point = mapper.panel.locate(other)
+    gains_agree(mapper, setting)
+    point: grid.Point = mapper.panel.locate(setting)
     prove grid.lies_in(point, mapper.search.known.whole)
   }
 
-  claim every other: List<Level> {
-    if mapper.is_unknown(other)
-        and not left_out.has(mapper.panel.locate(other))
-        and choice.could_be_half_as_good(
-          mapper.panel.locate(proposal),
-          mapper.search.known.unknown,
-          left_out,
-        ) {
-      mapper.sure_to_settle(other) <= 2 * mapper.could_settle(proposal)
-    }
-  } by {
-    best_gains_agree(mapper, proposal)
-    sure_gains_agree(mapper, other)
-    point: grid.Point = mapper.panel.locate(other)
-    prove grid.lies_in(point, mapper.search.known.whole)
-  }
+  knowledge.unknown_adds_up(mapper.search.known)
 }
 
-proof fn sure_gains_agree<Level: Key + Copy + Owned>(mapper: Mapper<Level>, setting: List<Level>) {
+proof fn gains_agree<Level: Key + Copy + Owned>(mapper: Mapper<Level>, setting: List<Level>) {
   require mapper.panel.has_setting(setting)
-  claim mapper.sure_to_settle(setting)
-    == choice.least_reach(mapper.search.known.unknown, mapper.panel.locate(setting))
 
-  knowledge.reach_adds_up(mapper.search.known, :below, mapper.panel.locate(setting))
-  knowledge.reach_adds_up(mapper.search.known, :above, mapper.panel.locate(setting))
-}
+  spec known = mapper.search.known
+  spec point = mapper.panel.locate(setting)
+  claim mapper.sure_to_settle(setting) == choice.least_reach(known.unknown, point)
+  claim mapper.could_settle(setting) == choice.most_reach(known.unknown, point)
 
-proof fn best_gains_agree<Level: Key + Copy + Owned>(mapper: Mapper<Level>, setting: List<Level>) {
-  require mapper.panel.has_setting(setting)
-  claim mapper.could_settle(setting)
-    == choice.most_reach(mapper.search.known.unknown, mapper.panel.locate(setting))
-
-  knowledge.reach_adds_up(mapper.search.known, :below, mapper.panel.locate(setting))
-  knowledge.reach_adds_up(mapper.search.known, :above, mapper.panel.locate(setting))
+  knowledge.reach_adds_up(known, :below, point)
+  knowledge.reach_adds_up(known, :above, point)
 }
