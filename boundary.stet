@@ -7,12 +7,8 @@ pub module
 
 part terms, proofs/proposals, proofs/replay
 
-// A panic or a hang would lose a search whose trials were expensive.
-//
-// A user's release proves the guards of generic functions again, or all of ours if it has this line
-// too. It can't use our claims for that once its program calls `sort_by_int` or `format_table`, or
-// has a `proved require` that puts lists in order. So avoid those, and keep a guard that needs a
-// claim in a function that has no `Level`. slow/releases.sh shows whether that's enough.
+// A panic or a hang would lose a search whose trials were expensive. A user's release checks this
+// again, under the three release limits that AGENTS.md explains.
 must not panic
 must terminate
 

@@ -141,7 +141,8 @@ pub fn Panel.point_of(self, setting: [Level]) -> Point fails SettingError {
   point
 }
 
-// It's inline so that a caller's guards know the size of the setting, with no need of a claim.
+// Release limit 1 (AGENTS.md): this is inline so that a generic caller's guards know the size of
+// the setting without a claim.
 pub inline fn Panel.setting_at(self, point: [Position]) -> List<Level> {
   proved require @has_point(point)
   claim @has_setting(result) and @locate(result) == point
@@ -152,14 +153,16 @@ pub inline fn Panel.setting_at(self, point: [Position]) -> List<Level> {
   })
 }
 
-// These two keep their guards out of generic code. The top of boundary.stet says why.
-
+// Release limit 1 (AGENTS.md): this keeps the span's guard out of the generic `Panel.whole`.
 fn span_of(level_count: Size) -> Span {
   proved require level_count > 0
 
   Span { low: 0, high: level_count - 1 }
 }
 
+// Release limit 1 (AGENTS.md): the generic `setting_at` indexes its levels with this result, and
+// can't lean on a claim that it's in range. The `if` shows that from the body alone. That `never`
+// isn't reached does need the `require`, but this function isn't generic.
 fn position_on(dial: Size, point: [Position], level_count: Size) -> Position {
   proved require dial < point.size and point[dial] < level_count
 

@@ -43,6 +43,8 @@ pub fn Ledger.withdraw(edit self, numbers: [Int]) fails WithdrawalError {
   for number in numbers { @entries[number - 1].status = :withdrawn }
 }
 
+// Release limit 1 (AGENTS.md): this keeps the index's guards out of the generic
+// `Mapper.trial_numbered`.
 pub fn Ledger.trial_numbered(self, number: Int) -> read Trial {
   proved require 1 <= number <= @entries.size
 

@@ -76,8 +76,9 @@ fn add_row(edit rows: List<List<Text>>, title: Str, cells: [Text]) {
   rows.push(row)
 }
 
-// This is what `unicode.format_table` gives, less the last newline. The top of boundary.stet says
-// why that isn't called.
+// This is what `unicode.format_table` gives, less the last newline.
+//
+// Release limit 2 (AGENTS.md): the package can't call that.
 fn aligned(rows: [List<Text>]) -> Text {
   shown = rows.map(row => row.map(cell => printable(cell)))
   var widths = List<Int>()

@@ -28,6 +28,9 @@ pub fn Search.learn(edit self, trial: Trial) fails Contradiction {
 }
 
 // Starts again, from some of the trials that were known before.
+//
+// Release limit 1 (AGENTS.md): the `never` needs claims, so this loop can't be in the generic
+// `Mapper.withdraw`.
 pub fn Search.learn_again(edit self, trials: [Trial]) {
   proved require every trial in trials { @known.trials.has(trial) }
   claim @known.trials == trials and @known.whole == old @known.whole

@@ -47,6 +47,7 @@ fn widest_first(known: Knowledge) -> List<Trial> {
     :failed => (-known.whole.count_from(trial.point), trial)
   })
 
+  // Release limit 2 (AGENTS.md): this can't be `sort_by_int`.
   ranked.sort_by(((rank, _)) => rank)
   ranked.map(((_, trial)) => trial)
 }

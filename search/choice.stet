@@ -211,6 +211,8 @@ fn largest(regions: [Region]) -> List<Int> {
   claim result.is_empty() == regions.is_empty() and every at in result { 0 <= at < regions.size }
 
   var ranked = List.filled_by(regions.size, at => (-regions[at].size(), at))
+
+  // Release limit 2 (AGENTS.md): this can't be `sort_by_int`.
   ranked.sort_by(((rank, _)) => rank)
   ranked.first_items(largest_to_try).map(((_, at)) => at)
 }

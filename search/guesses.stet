@@ -193,6 +193,8 @@ fn Evidence.main_suspects(self, failure: Point) -> List<Size> {
 
   var suspects = @dials.map(dial => (failure[dial] - @cleared[dial], dial))
   suspects.retain(((excess, _)) => excess > 0)
+
+  // Release limit 2 (AGENTS.md): this can't be `sort_by_int`.
   suspects.sort_by(((excess, _)) => excess)
   suspects.last_items(max(suspects.size / 2, 1)).map(((_, dial)) => dial)
 }

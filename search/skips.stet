@@ -78,6 +78,9 @@ fn bucket_of(point: Point) -> Size {
 }
 
 // Where the point is in the bucket, or would go.
+//
+// Release limit 3 (AGENTS.md): that the bucket is in order is a condition of the claim, and can't
+// be a `proved require`.
 fn place_in(bucket: [Point], point: Point) -> Size {
   claim result <= bucket.size
   claim if is_ascending(bucket) {
