@@ -1,11 +1,19 @@
 # boundary
 
-Finds the edge between passing and failing settings across several ordered dials, when each trial
-is expensive. It assumes that turning any dial up can only make passing harder. So a pass settles
-every setting at or below it, a failure settles every setting at or above it, and the package picks
-each next trial to settle much of what's left. You run the trials.
+This package helps a load tester find out what a system can bear, when each trial is expensive.
 
-Add it to your project with `stet add PATH/TO/THIS/FOLDER load/boundary`, and then:
+You declare some *dials*, such as users, message size and batch length, and list each one's levels
+from the easiest to the hardest. A *setting* is one level from each dial. The package proposes a
+setting, you run your test on it, and you record the verdict: passed or failed. At any point, a
+report lists the highest passing settings, the lowest failing ones, and what's still unknown.
+
+It assumes that turning any dial up can only make passing harder. So a pass *settles* every setting
+at or below it, and a failure settles every setting at or above it. Each proposal is picked to
+settle much of what's left.
+
+## Running a search
+Add the package to your project with `stet add PATH/TO/THIS/FOLDER load/boundary`. Then make this
+your src/main.stet, and `stet run` prints the table below it.
 
 ```stet
 import load/boundary { Dial, Mapper }
@@ -37,11 +45,80 @@ unknown          (none)
 demo/main.stet is a longer example, with three dials, a budget of trials, and a wrong verdict that's
 found and withdrawn.
 
+You can also record trials of your own, [skip a setting](#skipping-a-setting-that-you-cant-run) that
+you can't run, and [confirm the map](#confirming-the-map) if your test is flaky. A large search can
+take thousands of trials, so see [how far it scales](#how-far-it-scales) before you start one.
+
+## What's proved
+Stet's compiler proves these for every search. "Your trials" are those that you haven't withdrawn.
+
+- **Each proposal settles something new.** You're never offered a setting whose verdict follows from
+  your trials, or one that you've skipped.
+- **The search doesn't stop early.** `next_trial()` only returns none when every setting is settled.
+  If some are unknown and you've skipped them all, it fails and says how many. It never fails
+  otherwise.
+- **The report says just what your trials show.** Each listed passing setting is one that you tried
+  and that passed, none lies at or below another on every dial, and every pass lies at or below one
+  of them. The failing ones are the mirror of that. Each unknown setting is in exactly one listed
+  region, and no settled one is in any.
+- **Every verdict and count that you ask for is exact.** `verdict_of` gives the verdict that follows
+  from your trials. `unknown_count()`, each region's size, and each
+  [backing and stake](#confirming-the-map) are what you'd get by counting one by one.
+- **A contradiction is always caught.** A verdict on a valid setting is rejected exactly when it
+  contradicts one of your trials. You're told the earliest such trial, and nothing changes.
+- **With 500 or fewer settings unknown, at least one of any two proposals in a row is a good one,**
+  if you record the first and then ask for the second. A good one is sure to settle at least half as
+  many as the best setting is sure to, whether it passes or fails. Any other is a
+  [gamble](#gambles), which would settle that many with one of its verdicts. A proposal that takes
+  the place of a skipped one is only compared with the settings that aren't skipped.
+- **You can resume a search.** Two mappers with the same dials and the same trials, in the same
+  order, give the same report. If the same settings are skipped, whenever that was done, they also
+  give the same proposal. A verdict that's rejected, or that settles nothing new, doesn't change the
+  proposal.
+- **A withdrawn trial leaves no trace on the map or the proposals.** A withdrawal takes back just
+  the trials that you name, or else fails at the first bad number and changes nothing. `trials()`
+  and `withdrawn()` list every trial as you recorded it, and a trial's number never changes or goes
+  to another.
+- **A skip settles nothing.** It only changes the proposal if the setting that you'd be offered with
+  nothing skipped is itself skipped. `skipped()` lists just what you've skipped and haven't
+  unskipped, once each and in order.
+- **The map isn't called confirmed too soon.** `checks(runs)` lists the highest passing and lowest
+  failing settings that too few trials support. It lists none exactly when every settled setting's
+  verdict follows from as many trials as you asked for.
+- **No call panics or runs forever.** Dials are refused exactly in the cases that the table below
+  lists, and you get a `SettingError` exactly when a setting isn't on the dials.
+
+The proofs are checked for levels that are Ints, and rely on std's own claims. They don't limit time
+or memory, which a search with many dials can run out of.
+
+## What's only tested
+- **How many trials a whole search takes,** and so that gambles help, and how often they're made.
+  With nothing skipped, one dial takes no more trials than a binary search. On small grids, searches
+  average at most a tenth more than if every unknown setting were weighed for each proposal.
+- **How good the proposals are while more than 500 settings are unknown.** There's no floor then. In
+  the tests, on 2 to 12 dials, each one that isn't a gamble is sure to settle at least a quarter of
+  what the best setting would, and early ones average about three quarters. Those that take the
+  place of a skipped one do as well, among the settings that aren't skipped. Longer searches on many
+  dials do worse: on 12 dials of 3 levels, the average can be under a half, and the worst a seventh.
+- **That one of any two proposals is still a good one,** with 500 or fewer unknown, if you record
+  trials of your own or skip settings between them.
+- **That the confirming loop finds a wrong verdict,** and how many runs it takes.
+- **How long the calls take,** and that the report's list of unknown regions stays short.
+- **How the results are presented.** That's the order of the report's lists and of the checks, that
+  no check is listed twice, the printed tables, and which `DialError` or `SettingError` you get.
+- **That levels of other types work, and that a program which uses the package can be released.**
+
+The tests also compare the mapper, step by step, with a plain model that looks at every setting.
+
+Your own `stet prove` or `stet release` checks some of the package's code again for your type of
+level, which can take a minute the first time. Your program can say `must not panic` too, but then
+Stet refuses the package's calls if you also call `sort_by_int` or `unicode.format_table`.
+
 ## The calls
-A dial's levels go from the easiest to the hardest, and only that order counts. They can be Ints,
-text or any other type that can be a Map's key. A float can't, so use a Decimal for fractions. To
-mix kinds, use a variant. A setting is a list with one level for each dial, in the order that you
-declared the dials.
+Only the order in which you list a dial's levels counts, so numbers may descend, as a timeout's
+would. Levels can be Ints, text or any other type that can be a Map's key. A float can't, so use a
+Decimal for fractions. To mix kinds, use a variant. A setting is a list with one level for each
+dial, in the order that you declared the dials.
 
 | Call | What it does |
 |-|-|
@@ -103,6 +180,10 @@ A skip isn't a trial, and takes no number. A setting stays skipped until you uns
 it's settled, you record its verdict, or you withdraw trials. The checks take no notice of skips, so
 one that you recorded can be due.
 
+**A skipped check stays due.** So if you join this loop with the confirming loop below, pass over
+each check that you can't run, or you'll be given it forever. In place of `due.first()`, write
+`due.first_where(check => can_run(check.setting))`.
+
 You only get a stand-in when the usual proposal is skipped, and it's only a gamble (see below) if
 that one was. It's often right next to that one, since a skip says nothing about its neighbors. So
 if a wide range is beyond your rig, leave those levels off the dials where you can. Otherwise you
@@ -141,7 +222,7 @@ loop {
 The checks are the highest passing and lowest failing settings whose backing is under the number of
 runs that you ask for. A check's *stake* is how many settings would become unknown if every trial of
 its setting were withdrawn. The largest comes first, so a few spare runs go where the most rests on
-them. Ties go by the first dial's levels, then the second's, and so on.
+them. Ties go by the first dial's levels, then the second's, and so on, whatever the verdict.
 
 ```text
 users  message KB  verdict  backing  stake
@@ -207,79 +288,8 @@ Some simple edges are still slow:
 - **A few dials share a curved edge, and the others make no difference.** That takes about twice
   the trials that those few would alone, and some dozens more to find out which they are.
   Two of 10 dials of 10 levels can take well over 100.
-
-## What's proved
-A trial here is a standing one, unless it's said to be withdrawn.
-
-- A setting that's skipped, or whose verdict follows from earlier trials, is never proposed.
-  `next_trial()` only returns none when every setting is settled. It fails exactly when some are
-  unknown and all of those are skipped, and says how many.
-- You only get a stand-in when the usual proposal is skipped. That the usual proposal is the one
-  you'd get with nothing skipped is only tested.
-- When 500 or fewer settings are unknown, an ordinary proposal is sure to settle at least half as
-  many as the best unknown setting is sure to. "Sure to" means whether it passes or fails. A gamble
-  would settle that many with at least one of its verdicts. The same goes for a stand-in, compared
-  with the best setting that isn't skipped.
-- If you record a proposal's verdict and ask again, at most one of the two proposals is a gamble,
-  whether or not they're stand-ins.
-- A verdict that's rejected, or that settles nothing new, doesn't change the proposal.
-- No listed passing setting lies at or below another on every dial, and the same goes for the
-  failing ones. Each had a trial with that verdict, and every trial follows from a listed one.
-- Each unknown setting is in exactly one listed region, and no settled one is in any. A region's
-  corners are settings of the dials.
-- `unknown_count()` and each region's `size` are what you'd get by counting settings one by one.
-- A verdict on a valid setting is rejected exactly when it contradicts an earlier trial. The trial
-  that's named is the earliest that it contradicts, and a rejection changes nothing.
-- `trials()` lists every standing trial and `withdrawn()` every withdrawn one, in order, with its
-  number, setting and verdict. A trial's number never changes, and is never given to another.
-- A withdrawal fails exactly when a number was never given or is already withdrawn. It then names
-  the first such number and the reason, and changes nothing. Otherwise it withdraws just those
-  trials.
-- A withdrawn trial settles nothing and conflicts with nothing. Two mappers with the same dials and
-  the same standing trials, in the same order, give the same report. If the same settings are
-  skipped, whenever that was done, they also give the same proposal.
-- `skip` and `unskip` change nothing but whether that one setting is skipped, and no other call
-  changes which are. `skipped()` lists just those, once each and in order.
-- A setting's backing, and a check's backing and stake, are what you'd get by counting one by one.
-- The checks are the highest passing and lowest failing settings with too little backing. None is
-  due exactly when every settled setting's verdict follows from as many trials as you asked for.
-- `verdict_of` gives the verdict that follows from the trials, and none if there isn't one.
-- `Mapper.new` fails exactly in the cases that the table above lists, and `record`, `verdict_of`,
-  `backing_of`, `skip` and `unskip` give a `SettingError` exactly when the setting isn't on the
-  dials.
-- No call panics or runs forever: no index is out of range, and no count overflows.
-
-The proofs are checked for levels that are Ints, and rely on std's own claims. They don't limit time
-or memory, which a search with many dials can run out of (see below). Your own `stet prove` or
-`stet release` checks some of the package's code again for your type of level, which can take a
-minute the first time. Your program can say `must not panic` too, but then Stet refuses the package's
-calls if you also call `sort_by_int` or `unicode.format_table`.
-
-## What's only tested
-- How good the ordinary proposals are while more than 500 settings are unknown. There's no floor
-  then. In the tests, on 2 to 12 dials, each is sure to settle at least a quarter of what the best
-  one would, and early ones average about three quarters. Longer searches on many dials do worse:
-  on 12 dials of 3 levels, the average can be under a half, and the worst a seventh.
-- How good an ordinary proposal's stand-in is while more than 500 are unknown. In the tests, on 2 to
-  12 dials, each is sure to settle at least a quarter of what the best setting that isn't skipped
-  would, and they average over three quarters.
-- How many trials a whole search takes, and so that gambles help and how often they're made. With
-  nothing skipped, one dial takes no more than a binary search, and on small grids, searches average
-  at most a tenth more than weighing every unknown setting would.
-- That one of any two proposals in a row is still sure to settle half as many as the best, with 500
-  or fewer unknown, if you also record trials of your own or skip settings between them.
-- That merging keeps the list of unknown regions short.
-- The order of the report's lists and of the checks, and their printed forms. That no check is
-  listed twice, and which `DialError` or `SettingError` you get.
-- That the confirming loop finds a wrong verdict, and how many runs it takes.
-- Levels of other types, and that a program which uses the package can be released. test/release.sh
-  releases the first example, and slow/releases.sh makes every call with 14 kinds of level.
-
-tests/model.tests compares the mapper with a plain model that looks at every setting,
-tests/proposals.tests compares each proposal with the best one, and tests/edges.tests counts the
-trials of whole searches. test/long_searches.stet times the checks and a withdrawal,
-test/stand_ins_in_a_row.stet 200 stand-ins, and test/skipping_most_of_a_grid.stet nearly a million
-skips.
+- **The edge is near the top of many dials.** The trials are few, but slow to pick. On 8
+  dials of 100 levels, a limit of 90 on each takes about a minute, or two on a busy machine.
 
 ## How far it scales
 No search can finish without trying every setting on the edge, so a large map takes many trials.
@@ -300,6 +310,9 @@ are from bench/main.stet:
 On each of those, listing the checks takes at most about half a second, and so does a withdrawal. A
 withdrawal goes through all the standing trials again, as resuming does, so withdraw several in one
 call.
+
+**Bringing in a full sweep is slow.** Each verdict is compared with all the earlier ones, so
+recording 200,000 trials takes tens of seconds.
 
 Skipping or unskipping a million settings takes a second or two, in any order. A stand-in takes
 about three times as long as the usual proposal, and the skipping loop gets through 775,000 on one

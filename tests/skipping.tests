@@ -120,6 +120,20 @@ test "a skipped check stays due, and the search stays finished" {
   expect mapper.checks(2) == checks and mapper.next_trial() is none
 }
 
+test "a caller who passes over a skipped check, as README.md says to, confirms the rest" {
+  var mapper = mapper_of([4, 4])
+  follow(edit mapper, 16, s => s[0] * s[1] <= 6)
+  mapper.skip([1, 4])
+  for _ in 0..6 {
+    setting = mapper.checks(2).due.first_where(check => check.setting != [1, 4])?.setting
+      else panic("six checks can be run")
+
+    mapper.record(setting, if setting[0] * setting[1] <= 6 { :passed } else { :failed })
+  }
+
+  expect mapper.checks(2).due.map(check => check.setting) == [[1, 4]]
+}
+
 test "`OnlySkippedLeft` says how many skipped settings are unknown" {
   expect "{OnlySkippedLeft { count: 1 }}" == "only 1 skipped setting is still unknown"
   expect "{OnlySkippedLeft { count: 2 }}" == "only 2 skipped settings are still unknown"
