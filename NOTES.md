@@ -7,7 +7,7 @@ None.
 A trial *stands* until it's withdrawn, and "my trials" are the standing ones. A *stand-in* is the
 proposal that I get in place of one that I've skipped.
 
-1. I'm never asked to run a setting that I've skipped, or whose verdict follows from my trials.
+1. No proposal is a setting that I've skipped, or whose verdict follows from my trials.
 2. I'm told that the search is over only when every setting is settled.
 3. No listed passing setting lies at or below another on every dial, and no listed failing one
    lies at or above another. Each is one that I tried, and together they cover all that I tried.
@@ -46,3 +46,6 @@ proposal that I get in place of one that I've skipped.
 - In a withdrawal, a repeated number counts once, and an empty list does nothing.
 - A report's lists are ordered by the first dial's levels, then the second's, and so on. How the
   unknown settings are split into regions depends on the order of the trials.
+- A range of unknown levels prints in the dial's own order, so a timeout's can read "10 to 5".
+- When two things are wrong, I'm told of one. Dials are checked in order, each one's name before its
+  levels. A setting's size is checked first, and then its levels, in the order of the dials.
