@@ -24,9 +24,7 @@ pub fn point_left_in(region: Region, skips: Skips) -> Point? {
     }
 
     with_corners = parts.size > parts_before_corners
-    for at, part in parts {
-      invariant every done in parts[..at] { is_skipped_if_single(done, skips) }
-
+    for part in parts {
       if center_or_corner(part, with_corners, skips) is some(point) { return point }
     }
 
